@@ -1,0 +1,125 @@
+// Reads a maker's range, in whichever units the maker uses, without rounding it.
+import scan
+import ./region { Amount, Span }
+
+// `limit` is well beyond any customer. It catches a slip such as 1700 cm, which would otherwise
+// take over a chart.
+pub table Dimension | limit: Amount         | limit_text: Str {
+  length            | 10_000_000_000        | "10 m"
+  weight            | 1_000_000_000_000_000 | "1,000 kg"
+}
+
+// `thousandth` is the Amount in a thousandth of the unit. An inch is 2.54 cm and a pound is
+// 0.45359237 kg, both by definition.
+table Unit   | dimension: Dimension | thousandth: Int {
+  millimeter | :length              | 1_000
+  centimeter | :length              | 10_000
+  meter      | :length              | 1_000_000
+  inch       | :length              | 25_400
+  foot       | :length              | 304_800
+  kilogram   | :weight              | 1_000_000_000
+  pound      | :weight              | 453_592_370
+}
+
+table unit_named(name: Str) -> Unit? {
+  "mm"                                      => :millimeter
+  "cm"                                      => :centimeter
+  "m"                                       => :meter
+  "in" or "inch" or "inches"                => :inch
+  "\"" or "''" or "”" or "\u{2033}" or "’’" => :inch
+  "ft" or "foot" or "feet"                  => :foot
+  "'" or "’" or "′"                         => :foot
+  "kg" or "kgs"                             => :kilogram
+  "lb" or "lbs" or "pound" or "pounds"      => :pound
+  else                                      => none
+}
+
+pub data Range { dimension: Dimension, span: Span }
+
+pub type RangeError =
+  | not_a_range
+  | bad_number(Text)
+  | no_unit
+  | unknown_unit(Text)
+  | too_many_inches
+  | mixed_dimensions
+  | too_large(Dimension)
+  | not_rising
+
+RangeError is Shown {
+  fn text(self) -> Text {
+    match self {
+      :not_a_range => "write a range with both ends, such as 170-178 cm or 5'7\"-5'10\""
+      :bad_number(number) => "can't read {number}: write it like 67.5, with up to three decimals"
+      :no_unit => "the range needs a unit: mm, cm, m, in, ft, kg or lb"
+      :unknown_unit(name) => "{name} isn't a unit: use mm, cm, m, in, ft, kg or lb"
+      :too_many_inches => "the inches after feet have to be under 12"
+      :mixed_dimensions => "one end is a length and the other is a weight"
+      :too_large(dimension) => "that's more than {dimension.limit_text}"
+      :not_rising => "the first number has to be less than the second"
+    }
+  }
+}
+
+type Number = Decimal(3)
+
+// One end of a range, as it was written. `inches` is the 7 in 5'7".
+data End { number: Number, unit: Unit?, inches: Number? = none }
+
+const number_chars = ascii_set("0123456789.,")
+
+fn eat_number(edit input: scan.Scanner) -> Number? {
+  _ = input.eat_chars_while(c => c.is_space())
+  digits = input.eat_while(number_chars)
+  if digits.is_empty() { return none }
+  Number.read(digits) else fail RangeError.bad_number(digits)
+}
+
+fn eat_unit(edit input: scan.Scanner) -> Unit? {
+  name = input.eat_chars_while(c => not c.is_digit()).trim()
+  if name.is_empty() { return none }
+  unit_named(name.trim_suffix(".")) else fail RangeError.unknown_unit(name)
+}
+
+fn parse_end(text: Str) -> End {
+  var input = scan.new(text)
+  number = eat_number(edit input) else fail RangeError.not_a_range
+  unit = eat_unit(edit input)
+  if input.is_at_end() { return End { number, unit } }
+
+  if unit != :foot { fail RangeError.not_a_range }
+  inches = eat_number(edit input) else fail RangeError.not_a_range
+  if eat_unit(edit input) is some(other) and other != :inch { fail RangeError.not_a_range }
+  if not input.is_at_end() { fail RangeError.not_a_range }
+  if inches >= 12 { fail RangeError.too_many_inches }
+  End { number, unit, inches }
+}
+
+fn End.amount(self, unit: Unit) -> Amount {
+  var exact = i128(@number.units) * unit.thousandth
+  if @inches is some(inches) { exact += i128(inches.units) * Unit.inch.thousandth }
+  if exact > unit.dimension.limit { fail RangeError.too_large(unit.dimension) }
+  Int(exact)
+}
+
+pub fn parse_range(text: Str) -> Range {
+  plain = text.lower_ascii()
+    .replace("\u{a0}", " ")
+    .replace("–", "-")
+    .replace("—", "-")
+    .replace(" to ", "-")
+  [low_text, high_text] = plain.split('-').list() else fail RangeError.not_a_range
+  low = parse_end(low_text)
+  high = parse_end(high_text)
+
+  // In 170-178 cm, the unit is for both ends.
+  high_unit = high.unit else fail RangeError.no_unit
+  if low.unit is none and high.inches is not none { fail RangeError.no_unit }
+  low_unit = low.unit else high_unit
+  if low_unit.dimension != high_unit.dimension { fail RangeError.mixed_dimensions }
+
+  from = low.amount(low_unit)
+  to = high.amount(high_unit)
+  if from >= to { fail RangeError.not_rising }
+  Range { dimension: high_unit.dimension, span: Span { low: from, high: to } }
+}

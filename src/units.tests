@@ -1,0 +1,75 @@
+fn length(low: Amount, high: Amount) -> Range {
+  Range { dimension: :length, span: Span { low, high } }
+}
+
+test "metric lengths can be written in several ways" {
+  text = each(
+    "170-178 cm",
+    "170 cm - 178 cm",
+    "170–178CM",
+    "170 to 178 cm",
+    "1.7-1.78 m",
+    "1700-1780 mm",
+    "170\u{a0}-\u{a0}178\u{a0}cm",
+  )
+  expect parse_range(text) == length(1_700_000_000, 1_780_000_000)
+}
+
+test "feet and inches convert exactly" {
+  text = each(
+    `5'7"-6'`,
+    "5'7-6'0",
+    "5’7” – 6’0”",
+    "5 ft 7 in to 6 ft",
+    "67-72 in.",
+    `67-72"`,
+    "170.18 cm-6 ft",
+  )
+  expect parse_range(text) == length(1_701_800_000, 1_828_800_000)
+}
+
+test "pounds and kilograms convert exactly" {
+  expect parse_range("0-100 lbs")
+    == Range { dimension: :weight, span: Span { low: 0, high: 45_359_237_000_000 } }
+  expect parse_range("0.001-1000 kg").span
+    == Span { low: 1_000_000_000, high: 1_000_000_000_000_000 }
+}
+
+test "a range that could be misread is refused" {
+  expect parse_range(
+    each("", "170 cm", "80+ kg", "-5-10 kg", "1-2-3 cm", "up to 80 kg")
+  ) fails :not_a_range
+  expect parse_range(
+    each("1 m 70-180 cm", "5 ft 7 cm-6 ft", `5'7"2-6'`, "17 1/2-19 in")
+  ) fails :not_a_range
+  expect parse_range(each("170-178", "170 cm-178", `5-5'10"`)) fails :no_unit
+  expect parse_range("1,700-1,780 mm") fails :bad_number("1,700")
+  expect parse_range("1.0001-2 m") fails :bad_number("1.0001")
+  expect parse_range("9-11 stone") fails :unknown_unit("stone")
+  expect parse_range(`5'12"-6'2"`) fails :too_many_inches
+  expect parse_range("60 kg-178 cm") fails :mixed_dimensions
+  expect parse_range(each("178-170 cm", "170-170 cm")) fails :not_rising
+  expect parse_range(each("170-1780 cm", "1-9000000000000000 ft")) fails :too_large(:length)
+  expect parse_range("1-1000.001 kg") fails :too_large(:weight)
+}
+
+table Piece | text: Str {
+  zero      | "0"
+  seven     | "7"
+  huge      | "999999999999999"
+  point     | "."
+  dash      | "-"
+  space     | " "
+  foot      | "'"
+  inch      | "\""
+  pound     | "lb"
+}
+
+test "whatever is typed, a range that's accepted rises and is within the limit" (
+  low: List<Piece>,
+  high: List<Piece>,
+) {
+  text = [low, high].map(pieces => pieces.map(piece => piece.text).join("")).join("-")
+  range = parse_range(text) catch _ { return }
+  expect range.span.low < range.span.high <= range.dimension.limit
+}
