@@ -69,7 +69,21 @@ test "whatever is typed, a range that's accepted rises and is within the limit" 
   low: List<Piece>,
   high: List<Piece>,
 ) {
-  text = [low, high].map(pieces => pieces.map(piece => piece.text).join("")).join("-")
+  low_text = low.map(piece => piece.text).join("")
+  high_text = high.map(piece => piece.text).join("")
+  text = each("{low_text}-{high_text}", "0{low_text}-7{high_text} lb", "0'{low_text}-7'{high_text}")
   range = parse_range(text) catch _ { return }
   expect range.span.low < range.span.high <= range.dimension.limit
+}
+
+type Hundredths = Int where 0 <= it <= 30_000
+
+test "inches and the same lengths in millimeters are one range" (
+  low: Hundredths,
+  more: Hundredths,
+) {
+  high = low + more + 1
+  if high > 39_370 { return }  // That's over 10 m.
+  expect parse_range("{Number.units(low * 10)}-{Number.units(high * 10)} in")
+    == parse_range("{Number.units(low * 254)}-{Number.units(high * 254)} mm")
 }
