@@ -1,0 +1,29 @@
+// What the shop owns, and whom it fits.
+import ./region { Region }
+import ./scale { Scale, System }
+import ./units { Dimension }
+
+// One size of one model.
+pub data Item { maker: Text, model: Text, size: Text, owned: Size, fit: Region }
+
+pub data Measurement { name: Text, dimension: Dimension }
+
+// One kind of gear, such as wetsuits, which gets a chart of its own.
+pub data Gear { name: Text, row: Measurement, column: Measurement, items: List<Item> }
+
+pub fn Item.is_in_stock(self) -> Bool { @owned > 0 }
+
+pub fn Item.model_name(self) -> Text { "{@maker} {@model}" }
+
+pub fn Item.name(self) -> Text { "{@model_name()} {@size}" }
+
+// People give their height in feet and inches, but their chest or hips in inches alone.
+pub fn Measurement.scale(self, system: System) -> Scale {
+  match (@dimension, system) {
+    (:length, :metric) => :centimeters
+    (:length, :customary) if @name.lower_ascii().contains("height") => :feet_and_inches
+    (:length, :customary) => :inches
+    (:weight, :metric) => :kilograms
+    (:weight, :customary) => :pounds
+  }
+}

@@ -1,0 +1,148 @@
+// Reads the manager's spreadsheet, which has a row for each size of each model.
+import csv
+import unicode
+import ./region { Region, Span }
+import ./stock { Gear, Item, Measurement }
+import ./units
+
+pub data Mistake { line: Int, message: Text }
+
+// Every mistake in the file, so that the manager can mend them all at once.
+pub data Mistakes { all: List<Mistake> }
+
+const fixed_columns: List<Text> = ["gear", "maker", "model", "size", "owned"]
+
+data Row { line: Int, names: [Text], cells: [Text] }
+
+fn Row.mistake(self, message: Str) -> Mistake { Mistake { line: @line, message } }
+
+// Spreadsheets keep stray spaces and line breaks, which would make one name look like two.
+fn tidy(cell: Str) -> Text {
+  var spaced = ""
+  for c in cell.chars {
+    spaced.push_char(if c.is_space() { ' ' } else { c })
+  }
+
+  spaced.words().list().join(" ")
+}
+
+fn Row.required(self, column: Str) -> Text {
+  at = @names.find_where(name => unicode.name_key(name) == column)
+    else panic("the header was checked for each fixed column")
+  if @cells[at].is_empty() { fail @mistake("the {column} column is blank") }
+  @cells[at]
+}
+
+fn Row.owned(self) -> Size {
+  text = @required("owned")
+  problem = @mistake("owned is {text}, but has to be a whole number, 0 or more")
+  count = text.parse_digits(10) else fail problem
+  Size.of(count) else fail problem
+}
+
+// Every column but the fixed ones is a measurement, and a row fills in those that apply to it.
+fn Row.ranges(self) -> List<(Measurement, Span)> {
+  var ranges = List<(Measurement, Span)>()
+  for at, cell in @cells {
+    name = @names[at]
+    if cell.is_empty() or fixed_columns.has(unicode.name_key(name)) { continue }
+    if name.is_empty() { fail @mistake("{cell} is in a column that has no heading") }
+    range = units.parse_range(cell) catch e { fail @mistake("{name} is {cell}: {e}") }
+    ranges.push((Measurement { name, dimension: range.dimension }, range.span))
+  }
+
+  ranges
+}
+
+// The stock that's been read so far. Its maps are keyed by `unicode.name_key`.
+data Stock { gear: Map<Text, Gear> = Map(), item_lines: Map<(Text, Text), Int> = Map() }
+
+fn described(measurement: Measurement) -> Text {
+  "{measurement.name} (a {measurement.dimension.name})"
+}
+
+fn Stock.add(edit self, row: Row) {
+  name = row.required("gear")
+  ranges = row.ranges()
+  [(down, row_span), (across, column_span)] =
+    ranges else fail row.mistake("fill in exactly two measurements, not {ranges.size}")
+  item = Item {
+    maker: row.required("maker"),
+    model: row.required("model"),
+    size: row.required("size"),
+    owned: row.owned(),
+    fit: Region { row: row_span, column: column_span },
+  }
+
+  key = (unicode.name_key(name), unicode.name_key(item.name()))
+  if @item_lines.get(key) is some(line) {
+    fail row.mistake("{item.name()} is already on line {line}")
+  }
+
+  edit gear = @gear.get_or_insert(key.0, Gear { name, row: down, column: across, items: [] })
+  if gear.row != down or gear.column != across {
+    expected = "{described(gear.row)} and {described(gear.column)}"
+    fail row.mistake("earlier rows of {gear.name} are measured by {expected}")
+  }
+
+  gear.items.push(item)
+  @item_lines[key] = row.line
+}
+
+fn check_header(line: Int, names: [Text]) {
+  keys = names.map(name => unicode.name_key(name))
+  var all = List<Mistake>()
+  for column in fixed_columns {
+    if not keys.has(column) {
+      all.push(Mistake { line, message: "there's no {column} column" })
+    }
+  }
+
+  for at, key in keys {
+    if not key.is_empty() and keys[..at].has(key) {
+      all.push(Mistake { line, message: "there are two {key} columns" })
+    }
+  }
+
+  if not all.is_empty() { fail Mistakes { all } }
+}
+
+// Returns the rows that aren't blank, each with its line number.
+fn filled_rows(text: Str) -> List<(Int, List<Text>)> {
+  // Someone who types 5'7" by hand won't know that CSV wants the mark doubled.
+  separator = csv.guess_separator(text)
+  repaired = csv.repair(text, separator, csv.Leniency { quotes: :allow_bare, allow_lone_cr: true })
+  var reader = csv.reader(repaired, separator), rows = List<(Int, List<Text>)>()
+  while reader.next() {
+    cells = reader.row.map(cell => tidy(cell))
+    if cells.any(cell => not cell.is_empty()) { rows.push((reader.line, cells)) }
+  }
+
+  rows
+}
+
+fn only_mistake(line: Int, message: Str) -> Mistakes {
+  Mistakes { all: [Mistake { line, message }] }
+}
+
+// Returns each kind of gear, and each of its sizes, in the file's order.
+pub fn parse(text: Str) -> List<Gear> {
+  rows = filled_rows(text) catch e { fail only_mistake(e.line, "{e.kind.message()}") }
+  (header_line, header) = rows.first() else fail only_mistake(1, "the file is empty")
+  check_header(header_line, header)
+  if rows.size == 1 {
+    fail only_mistake(header_line, "there are no sizes under the headings")
+  }
+
+  // A row may leave off its last cells, or run on past the headings.
+  var names = copy header, stock = Stock {}, all = List<Mistake>()
+  for (line, written) in rows[1..] {
+    var cells = copy written
+    cells.grow_to(names.size, "")
+    names.grow_to(cells.size, "")
+    stock.add(Row { line, names, cells }) catch mistake { all.push(mistake) }
+  }
+
+  if not all.is_empty() { fail Mistakes { all } }
+  stock.gear.values()
+}

@@ -1,0 +1,90 @@
+const header = "gear,maker,model,size,owned,Height,Weight,Torso\n"
+const suit = "Wetsuits,Tidewell,Breaker,M,6,170-178 cm,68-77 kg,\n"
+
+fn mistakes(text: Str) -> List<Text> {
+  _ = parse(text) catch e {
+    return e.all.map(mistake => "{mistake.line}: {mistake.message}")
+  }
+
+  []
+}
+
+test "rows are grouped by gear, and each kind has its own measurements" {
+  gear = parse(
+    header
+      + suit
+      + "Packs,Fell,Ridge,S,0,,40-60 kg,15-17 in\n wetsuits ,Orca,Fin,L,2,5'9\"-6'1\",160-190 lb\n"
+  )
+  expect gear.map(each => (each.name, each.row.name, each.column.name, each.items.size))
+    == [("Wetsuits", "Height", "Weight", 2), ("Packs", "Weight", "Torso", 1)]
+  expect gear[0].items[1] == Item {
+    maker: "Orca",
+    model: "Fin",
+    size: "L",
+    owned: 2,
+    fit: Region {
+      row: units.parse_range("69-73 in").span,
+      column: units.parse_range("160-190 lb").span,
+    },
+  }
+}
+
+test "a spreadsheet's habits make no difference" {
+  text = each(
+    "\u{feff}" + (header + suit).replace("\n", "\r\n"),
+    (header + suit).replace(",", ";"),
+    (header + suit).replace(",", "\t"),
+    (header + suit).replace("\n", ",,\n,,,\n\n"),
+    (header + suit).replace(",", " , ").replace("gear", "GEAR"),
+    "Height,owned,size,Weight,model,maker,gear\n170-178 cm,6,M,68-77 kg,Breaker,\"Tidewell\n\",Wetsuits",
+  )
+
+  expect parse(text) == parse(header + suit)
+}
+
+test "every bad row is reported, with its line" {
+  rows = """
+    Wetsuits,Tidewell,Breaker,S,-1,160-170 cm,55-68 kg,
+
+    Wetsuits,,Breaker,L,1,178-185 cm,77-86 kg,
+    Wetsuits,Tidewell,Breaker,XL,1,185-190,86-95 kg,
+    Wetsuits,Tidewell,Breaker,XS,1,150-160 cm
+    Wetsuits,Tidewell,Breaker,XS,1,150-160 cm,45-55 kg,40-45 cm
+    Wetsuits,Tidewell,Breaker,XS,1,150-160 cm,,40-45 cm
+    Wetsuits,Tidewell,Breaker,XS,1,45-55 kg,150-160 cm,
+    WETSUITS,tidewell,breaker,m,1,170-178 cm,68-77 kg,
+    Wetsuits,Tidewell,Breaker,XS,1,150-160 cm,45-55 kg,,torn
+    """
+
+  expect mistakes(header + suit + rows) == [
+    "3: owned is -1, but has to be a whole number, 0 or more",
+    "5: the maker column is blank",
+    "6: Height is 185-190: the range needs a unit: mm, cm, m, in, ft, kg or lb",
+    "7: fill in exactly two measurements, not 1",
+    "8: fill in exactly two measurements, not 3",
+    "9: earlier rows of Wetsuits are measured by Height (a length) and Weight (a weight)",
+    "10: earlier rows of Wetsuits are measured by Height (a length) and Weight (a weight)",
+    "11: tidewell breaker m is already on line 2",
+    "12: torn is in a column that has no heading",
+  ]
+}
+
+test "a file without usable headings or rows is refused" {
+  expect mistakes("") == ["1: the file is empty"]
+  expect mistakes(header) == ["1: there are no sizes under the headings"]
+  expect mistakes("gear,maker,size,owned,hips,Hips\n" + suit)
+    == ["1: there's no model column", "1: there are two hips columns"]
+  expect mistakes(header + "\"" + suit) == ["2: a quote isn't closed"]
+}
+
+test "a damaged file is refused, or gives sizes that have names" (position: u16, new_byte: u8?) {
+  var bytes = copy (header + suit + "Packs,Fell,Ridge,S,0,5'7\"-6',,15-17 in\n").bytes
+  at = Int(position) % bytes.size
+  if new_byte is some(byte) { bytes[at] = byte } else { bytes.truncate(at) }
+  gear = parse(bytes.utf8_lossy()) catch e {
+    expect not e.all.is_empty()
+    return
+  }
+
+  expect gear.all(each => each.items.size > 0 and each.items.all(item => not item.size.is_blank()))
+}
