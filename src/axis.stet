@@ -1,0 +1,54 @@
+// A chart's rows, or its columns.
+import ./region { Span }
+import ./scale { Scale }
+
+// Where the lines between bands go, counted in a scale's steps. The first and last are the chart's
+// edges.
+pub type Lines = List<Size> where it.size >= 2 and every i in 1..it.size { it[i - 1] < it[i] }
+
+pub type Axis { pub readonly scale: Scale, pub readonly bands: List<Span> }
+  claim @bands.size >= 1
+
+  // No gaps: every measurement between the chart's edges is in a band.
+  claim every amount: Int {
+    if @bands[0].low <= amount <= @bands[@bands.size - 1].high {
+      any band in @bands { band.has(amount) }
+    }
+  }
+
+  // No overlaps: each band ends before any later one begins.
+  claim every later in 0..@bands.size {
+    every earlier in 0..later { @bands[earlier].high < @bands[later].low }
+  }
+
+  // Every line is on a whole step, so a band's heading needs no rounding.
+  claim every band in @bands { band.low % @scale.step == 0 }
+  claim @bands[@bands.size - 1].high % @scale.step == 0
+
+// Someone who's exactly on a line belongs to the band that begins there. The far edge has no such
+// band, so it belongs to the last one.
+pub fn Axis.new(scale: Scale, lines: Lines) -> Axis {
+  claim result.scale == scale and result.bands.size == lines.size - 1
+  claim every i, band in result.bands { band.low == lines[i] * scale.step }
+  claim result.bands[lines.size - 2].high == lines[lines.size - 1] * scale.step
+
+  last = lines.size - 2
+  var bands = List<Span>()
+  for i in 0..last + 1 {
+    invariant bands.size == i
+    invariant if i > 0 { bands[0].low == lines[0] * scale.step }
+    invariant if 0 < i <= last { bands[i - 1].high == lines[i] * scale.step - 1 }
+    invariant every amount: Int {
+      if i > 0 and bands[0].low <= amount <= bands[i - 1].high {
+        any band in bands { band.has(amount) }
+      }
+    }
+
+    end = lines[i + 1] * scale.step
+    bands.push(Span { low: lines[i] * scale.step, high: if i == last { end } else { end - 1 } })
+  }
+
+  Axis { scale, bands }
+}
+
+pub fn Axis.headings(self) -> List<Text> { @bands.map(band => @scale.describe(band)) }
