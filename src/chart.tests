@@ -1,0 +1,49 @@
+import ./samples { item }
+
+// Returns each cell's sizes, with the first choice first.
+fn sizes(chart: Chart) -> List<List<Text>> {
+  chart.cells.map(row => row.map(cell => {
+    [cell.first, cell.fallback]
+      .filter_map(choice => choice.map(at => chart.items[at].size))
+      .join(" ")
+  }))
+}
+
+fn one_cell(items: [Item]) -> Text {
+  sizes(Chart(items, Axis(:centimeters, [170, 178]), Axis(:kilograms, [68, 77])))[0][0]
+}
+
+test "a cell shows the sizes that fit all of it" {
+  items = [item("S", 1, "160-175 cm", "55-70 kg"), item("M", 2, "170-180 cm", "65-80 kg")]
+  chart = Chart(items, Axis(:centimeters, [160, 170, 175, 180]), Axis(:kilograms, [55, 65, 70, 80]))
+  expect sizes(chart) == [["S", "S", ""], ["S", "M S", "M"], ["", "M", "M"]]
+}
+
+test "a size that misses by a hair after conversion is left out" {
+  // 150 lb is 68.04 kg, and 5'10" is 177.8 cm.
+  expect one_cell([item("M", 1, "170-178 cm", "150-170 lb")]) == ""
+  expect one_cell([item("M", 1, `5'6"-5'10"`, "68-77 kg")]) == ""
+  expect one_cell([item("M", 1, `5'6"-5'10.1"`, "149.9-170 lb")]) == "M"
+}
+
+test "a size that meets a line exactly after conversion is kept" {
+  items = [item("M", 1, "170.18-177.8 cm", "68-77 kg")]
+  expect sizes(Chart(items, Axis(:feet_and_inches, [134, 140]), Axis(:pounds, [150, 169])))
+    == [["M"]]
+}
+
+test "the most owned comes first, then the closest fit, then the earliest" {
+  snug = item("snug", 2, "169-179 cm", "67-78 kg")
+  loose = item("loose", 2, "170-190 cm", "68-90 kg")
+  plenty = Item { ..loose, size: "plenty", owned: 3 }
+  expect one_cell([loose, snug]) == "snug loose"
+  expect one_cell([loose, snug, plenty]) == "plenty snug"
+  expect one_cell([loose, Item { ..loose, size: "twin" }]) == "loose twin"
+}
+
+test "a size that the shop has none of is never offered" {
+  gone = item("gone", 0, "170-178 cm", "68-77 kg")
+  expect one_cell([]) == ""
+  expect one_cell([gone]) == ""
+  expect one_cell([gone, Item { ..gone, size: "here", owned: 1 }]) == "here"
+}
