@@ -1,6 +1,6 @@
 // Stock for the other tests.
 import ./region { Region }
-import ./stock { Item }
+import ./stock { Gear, Item, Measurement }
 import ./units
 
 pub fn region(row: Str, column: Str) -> Region {
@@ -9,4 +9,13 @@ pub fn region(row: Str, column: Str) -> Region {
 
 pub fn item(size: Str, owned: Size, row: Str, column: Str) -> Item {
   Item { maker: "Tidewell", model: "Breaker", size, owned, fit: region(row, column) }
+}
+
+pub fn wetsuits(items: [Item]) -> Gear {
+  Gear {
+    name: "Wetsuits",
+    row: Measurement { name: "Height", dimension: :length },
+    column: Measurement { name: "Weight", dimension: :weight },
+    items,
+  }
 }

@@ -1,0 +1,83 @@
+import ./samples { item, wetsuits }
+
+// A slow and obvious score, which looks at every size for every cell.
+fn plain_score(fits: [Fit], along: [Size], across: [Size]) -> Score {
+  var score = Score {}
+  for r in 1..along.size {
+    for c in 1..across.size {
+      area = (along[r] - along[r - 1]) * (across[c] - across[c - 1])
+      count = fits.count(
+        fit => fit.along.low <= along[r - 1]
+          and along[r] <= fit.along.high
+          and fit.across.low <= across[c - 1]
+          and across[c] <= fit.across.high
+      )
+      if count >= 1 { score.covered += area }
+      if count >= 2 { score.with_fallback += area }
+    }
+  }
+
+  score
+}
+
+// Every way to put lines on 0 to 6, whether or not a range ends there.
+fn all_lines(limit: Int) -> List<List<Size>> {
+  var all: List<List<Size>> = [[]]
+  for line in 0..=6 { all += all.map(lines => lines + [Size(line)]) }
+  all.filter(lines => 2 <= lines.size <= limit + 1)
+}
+
+fn random_steps(edit rng: random.Rng) -> Steps {
+  low = rng.below(6)
+  Steps { low, high: rng.between(low + 1, 6) }
+}
+
+test "on small stocks, the search does as well as trying every layout" {
+  var rng = random.new(each(0..60))
+  var fits = List<Fit>()
+  for _ in 0..rng.between(1, 7) {
+    fits.push(Fit { along: random_steps(edit rng), across: random_steps(edit rng) })
+  }
+
+  limits = Limits { rows: rng.between(1, 4), columns: rng.between(1, 4) }
+  var best = (Score {}, 0)
+  for along in all_lines(limits.rows) {
+    for across in all_lines(limits.columns) {
+      next = (plain_score(fits, along, across), -along.size - across.size)
+      if next > best { best = next }
+    }
+  }
+
+  found = search(fits, limits)
+  expect found.along.size <= limits.rows + 1 and found.across.size <= limits.columns + 1
+  expect (plain_score(fits, found.along, found.across), -found.along.size - found.across.size)
+    == best
+}
+
+fn headings(gear: Gear, system: System, rows: BandCount, columns: BandCount) -> List<Text> {
+  planned = plan(gear, system, Limits { rows, columns }) else return []
+  planned.rows.headings() + planned.columns.headings()
+}
+
+test "a chart has no more lines than it needs" {
+  gear = wetsuits([item("M", 1, "170-178 cm", "68-77 kg")])
+  expect headings(gear, :metric, Int.max_value(), 9) == ["170 to 178 cm", "68 to 77 kg"]
+}
+
+test "each system gets round lines of its own, inside the maker's range" {
+  gear = wetsuits([item("M", 1, "170-178 cm", "150-170 lb")])
+  expect headings(gear, :metric, 8, 6) == ["170 to 178 cm", "69 to 77 kg"]
+  expect headings(gear, :customary, 8, 6) == [`5'7" to 5'10"`, "150 to 170 lb"]
+}
+
+test "a gap between sizes gets a row of its own" {
+  gear = wetsuits([item("S", 1, "160-169 cm", "50-80 kg"), item("M", 1, "170-180 cm", "50-80 kg")])
+  expect headings(gear, :metric, 8, 6)
+    == ["160 to under 169 cm", "169 to under 170 cm", "170 to 180 cm", "50 to 80 kg"]
+  expect headings(gear, :metric, 2, 6) == ["170 to 180 cm", "50 to 80 kg"]
+}
+
+test "there's no chart without a size in stock that spans a whole step" {
+  expect headings(wetsuits([item("M", 0, "170-178 cm", "68-77 kg")]), :metric, 8, 6) == []
+  expect headings(wetsuits([item("M", 1, "170.5-171.5 cm", "68-77 kg")]), :metric, 8, 6) == []
+}
