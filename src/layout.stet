@@ -149,6 +149,7 @@ fn best_climb(fits: [Fit], along_limit: BandCount, across_limit: BandCount) -> L
   var best = climb(fits, ends, along_limit, across_limit), rng = random.new(1)
   if across_limit >= ends.size - 1 { return best }
   for _ in 0..random_starts {
+    // allow(slow-guard): checking the order of a few lines costs far less than the climb.
     next = climb(fits, rng.sample(ends, across_limit + 1).sorted(), along_limit, across_limit)
     if next.beats(best) { best = next }
   }
