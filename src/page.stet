@@ -1,0 +1,38 @@
+// What all the printed pages share.
+import markup
+import ./stock { Item }
+
+const style: Html = embed "style.html"
+const tint_count = 8  // style.html has this many.
+
+// Each section starts a new sheet. `edition` lets staff see whether two sheets belong together.
+pub fn document(title: Str, edition: Str, sections: [Html]) -> Html {
+  sheets: List<Html> = sections.map(section => """
+    <section>
+    {section}
+    <footer>Edition {edition}</footer>
+    </section>
+
+    """)
+
+  """
+    <!doctype html>
+    <html lang="en">
+    <meta charset="utf-8">
+    <title>{title}</title>
+    {style}{sheets}</html>
+
+    """
+}
+
+// Returns a style class for each item. All of a model's sizes share a color, which helps the eye
+// find them. Colors repeat, so names are always printed too.
+pub fn tints(items: [Item]) -> List<Text> {
+  var models = Map<Text, Int>(), classes = List<Text>()
+  for item in items {
+    count = models.size
+    classes.push("tint{models.get_or_insert(item.model_name(), count) % tint_count}")
+  }
+
+  classes
+}
