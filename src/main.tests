@@ -1,0 +1,99 @@
+// These tests run the real main on a simulated machine.
+import server/scenarios { CommandResult, check_concurrent, read_file, run_command, write_file }
+
+const header = "gear,maker,model,size,owned,Height,Weight\n"
+
+const two_suits = header
+  + "Wetsuits,Tidewell,Breaker,S,2,160-170 cm,55-70 kg\n"
+  + "Wetsuits,Tidewell,Breaker,M,3,170-180 cm,65-80 kg\n"
+
+const saved = "Saved in out: charts-metric.html, charts-customary.html\n"
+
+fn with_tool(scene: fn()) {
+  scenarios.run(main, autostart: false, files: [("stock.csv", two_suits)], scene)
+}
+
+fn failure(exit_code: u8, message: Str) -> CommandResult {
+  CommandResult { exit_code, stderr: "fitting-charts: {message}\n" }
+}
+
+fn page_text(name: Str) -> Text {
+  read_file("out/{name}.html") else panic("it should be saved")
+}
+
+test "it saves a chart in each system, and sums them up" with scenarios {
+  with_tool(() => {
+    expect run_command("stock.csv out") == CommandResult {
+      stdout: "Wetsuits, metric: 2 rows by 3 columns, covering 99% of what the stock fits\n"
+        + "Wetsuits, customary: 3 rows by 3 columns, covering 86% of what the stock fits\n"
+        + saved,
+    }
+
+    expect page_text("charts-metric").contains("160 to under 170 cm")
+    expect page_text("charts-customary").contains("122 to under 144 lb")
+  })
+}
+
+test "the options limit a chart's size, and change its edition" with scenarios {
+  with_tool(() => {
+    footer = "<footer>Edition {edition(two_suits, Limits { rows: 8, columns: 7 })}</footer>"
+    _ = run_command("stock.csv out")
+    expect page_text("charts-metric").contains(footer)
+    expect run_command("stock.csv out --rows 2 --columns 1").stdout
+      .starts_with("Wetsuits, metric: 1 row by 1 column, covering 50% ")
+    expect not page_text("charts-metric").contains(footer)
+  })
+}
+
+test "gear that can't be charted says why" with scenarios {
+  with_tool(() => {
+    write_file(
+      "odd.csv",
+      header + "Gone,A,B,M,0,160-170 cm,55-70 kg\nThin,A,B,M,1,160-160.5 cm,55-70 kg\n",
+    )
+    expect run_command("odd.csv out").stdout.lines()[..2]
+      == ["Gone, metric: none in stock", "Thin, metric: every size's range is too narrow to chart"]
+  })
+}
+
+test "a bad stock file leaves the old pages alone" with scenarios {
+  with_tool(() => {
+    _ = run_command("stock.csv out")
+    before = page_text("charts-metric")
+    write_file("stock.csv", two_suits + "Wetsuits,Tidewell,Breaker,L,,180-190 cm,75-90 kg\n")
+    expect run_command("stock.csv out") == failure(1, "stock.csv:4: the owned column is blank")
+    write_file("stock.csv", [0xff, 0xfe])
+    expect run_command("stock.csv out") == failure(1, "stock.csv: save this file as CSV UTF-8")
+    expect page_text("charts-metric") == before
+  })
+}
+
+test "a wrong command line exits with 2" with scenarios {
+  with_tool(() => {
+    expect run_command("missing.csv out") == failure(2, "missing.csv: no such file or folder")
+    expect run_command("stock.csv").exit_code == 2
+    expect run_command("stock.csv out --rows 0").exit_code == 2
+  })
+}
+
+test "the stock file is never overwritten" with scenarios {
+  with_tool(() => {
+    write_file("charts-metric.html", two_suits)
+    expect run_command("charts-metric.html .")
+      == failure(2, "charts-metric.html: one of the pages would replace this file")
+    expect read_file("charts-metric.html") == two_suits
+  })
+}
+
+test "a folder that can't be written exits with 3" with scenarios {
+  with_tool(() => {
+    write_file("out", "a file")
+    result = run_command("stock.csv out")
+    expect result.exit_code == 3 and result.stdout == ""
+    expect result.stderr.starts_with("fitting-charts: not every page was saved: out")
+  })
+}
+
+test "two runs at once leave all of one run's pages" with scenarios {
+  with_tool(() => check_concurrent("stock.csv out", "stock.csv out --rows 1"))
+}
