@@ -14,26 +14,40 @@ pub type BandCount = Int where it >= 1, "has to be at least 1"
 pub data Limits { rows: BandCount, columns: BandCount }
 
 const random_starts = 100
+const worth_of_any_size = 200  // See `Choices.worth`.
 
 // A range in whole steps of a scale.
 data Steps { low: Size, high: Size } where low < high
 
+// How well a size is stocked, as a percentage of the best-stocked one. 0 stands for no size.
+type Depth = Int where 0 <= it <= 100
+
 // Whom a size fits. `along` is the measurement whose lines are being chosen.
-data Fit { along: Steps, across: Steps }
+data Fit { along: Steps, across: Steps, depth: Depth }
 
-// The area of the cells that have a first choice, which matters most, and of those with a fallback.
-data Score { covered: Int = 0, with_fallback: Int = 0 }
+// The score adds up each cell's area times its `Choices.worth`.
+data Layout { along: Lines, across: Lines, score: Int }
 
-Score is Ordered
-
-data Layout { along: Lines, across: Lines, score: Score }
-
-fn Fit.turned(self) -> Fit { Fit { along: @across, across: @along } }
+fn Fit.turned(self) -> Fit { Fit { along: @across, across: @along, depth: @depth } }
 
 fn Layout.turned(self) -> Layout { Layout { along: @across, across: @along, score: @score } }
 
 fn Layout.beats(self, other: Layout) -> Bool {
   (@score, -@along.size - @across.size) > (other.score, -other.along.size - other.across.size)
+}
+
+// The two best-stocked sizes that fit a cell.
+data Choices { first: Depth = 0, fallback: Depth = 0 }
+
+fn Choices.add(edit self, depth: Depth) {
+  @fallback = max(@fallback, min(@first, depth))
+  @first = max(@first, depth)
+}
+
+// Having a size at all counts for most. But if nothing else counted, a chart would send everyone to
+// the few pieces with the widest range, and leave the well-stocked sizes on the rack.
+fn Choices.worth(self) -> Int {
+  if @first == 0 { 0 } else { worth_of_any_size + @first + @fallback }
 }
 
 // Between two ends of ranges, moving a line changes the score at a steady rate. So a best layout
@@ -44,31 +58,51 @@ fn candidates(fits: [Fit]) -> List<Size> {
   ends.keys().sorted()
 }
 
-// How far along the two furthest-reaching sizes go, of those that fit all of one band across.
-data Reach { across: Steps, first: Size = 0, second: Size = 0 }
+// Scores one band after another, all from the same start.
+data Scorer {
+  across: [Size],
+  ends: [Size],
 
-fn Reach.add(edit self, fit: Fit) {
-  if fit.across.low <= @across.low and @across.high <= fit.across.high {
-    @second = max(@second, min(@first, fit.along.high))
-    @first = max(@first, fit.along.high)
+  // For each end and each band across, the sizes that have begun and that stop at that end.
+  stopping: List<List<Choices>>,
+}
+
+fn Scorer.new(across: [Size], ends: [Size]) -> Scorer {
+  Scorer {
+    across,
+    ends,
+    stopping: List.filled(ends.size, List.filled(across.size - 1, Choices {})),
   }
 }
 
-// `reaches` has to hold just the sizes that begin at or before `low`.
-fn band_score(reaches: [Reach], low: Size, high: Size) -> Score {
-  var score = Score {}
-  for reach in reaches {
-    area = (high - low) * (reach.across.high - reach.across.low)
-    if reach.first >= high { score.covered += area }
-    if reach.second >= high { score.with_fallback += area }
+fn Scorer.begin(edit self, fit: Fit) {
+  end = @ends.partition_point(each => each < fit.along.high)
+  for band in 0..@across.size - 1 {
+    if fit.across.low <= @across[band] and @across[band + 1] <= fit.across.high {
+      @stopping[end][band].add(fit.depth)
+    }
+  }
+}
+
+// Returns the score of the band from `start` to each later end. Just the sizes that begin at or
+// before `start` have to have begun.
+fn Scorer.scores_from(self, start: Size) -> List<Int> {
+  var scores = List.filled(@ends.size, 0), reaching = List.filled(@across.size - 1, Choices {})
+  for end in reverse start + 1..@ends.size {
+    for band, stopping in @stopping[end] {
+      reaching[band].add(stopping.first)
+      reaching[band].add(stopping.fallback)
+      area = (@ends[end] - @ends[start]) * (@across[band + 1] - @across[band])
+      scores[end] += area * reaching[band].worth()
+    }
   }
 
-  score
+  scores
 }
 
 // The best way to end a run of bands at one candidate, and the candidate where its last band
 // begins.
-data Run { score: Score, previous: Size }
+data Run { score: Int, previous: Size }
 
 // Returns the best lines along, for these lines across. Of equally good ones, it has the fewest.
 fn best_along(fits: [Fit], across: Lines, limit: BandCount) -> Layout {
@@ -76,29 +110,21 @@ fn best_along(fits: [Fit], across: Lines, limit: BandCount) -> Layout {
 
   ends = candidates(fits)
   most = min(limit, ends.size - 1)
-  var reaches = List.filled_by(across.size - 1, i => Reach {
-    across: Steps { low: across[i], high: across[i + 1] },
-  })
+  var scorer = Scorer(across, ends)
 
   // runs[end][count] has `count` bands. A run can begin anywhere.
   var runs = List.filled(ends.size, List<Run?>.filled(most + 1, none))
   for start, low in ends {
-    runs[start][0] = Run { score: Score {}, previous: start }
+    runs[start][0] = Run { score: 0, previous: start }
     for fit in fits {
-      if fit.along.low == low {
-        for edit reach in reaches { reach.add(fit) }
-      }
+      if fit.along.low == low { scorer.begin(fit) }
     }
 
+    gains = scorer.scores_from(start)
     for end in start + 1..ends.size {
-      gain = band_score(reaches, low, ends[end])
       for count in 0..most {
         before = runs[start][count] else break
-        score = Score {
-          covered: before.score.covered + gain.covered,
-          with_fallback: before.score.with_fallback + gain.with_fallback,
-        }
-
+        score = before.score + gains[end]
         if runs[end][count + 1] is some(best) and best.score >= score { continue }
         runs[end][count + 1] = Run { score, previous: start }
       }
@@ -110,8 +136,8 @@ fn best_along(fits: [Fit], across: Lines, limit: BandCount) -> Layout {
 }
 
 // Picks the best run that has the fewest bands, and follows it back to find its lines.
-fn best_run(runs: [List<Run?>], ends: [Size]) -> (Lines, Score) {
-  var finished = List<(Score, Int, Int)>()
+fn best_run(runs: [List<Run?>], ends: [Size]) -> (Lines, Int) {
+  var finished = List<(Int, Int, Int)>()
   for end, by_count in runs {
     for count, run in by_count {
       if count > 0 and run is some(found) { finished.push((found.score, -count, end)) }
@@ -176,9 +202,11 @@ pub fn plan(gear: Gear, system: System, limits: Limits) -> Chart? {
 
   row_scale = gear.row.scale(system)
   column_scale = gear.column.scale(system)
+  most_owned = gear.items.map(item => item.owned).max() else return none
   fits = gear.items.filter(item => item.is_in_stock()).filter_map(item => Fit {
     along: try whole_steps(item.fit.row, row_scale),
     across: try whole_steps(item.fit.column, column_scale),
+    depth: (item.owned * 100).ceil_div(most_owned),
   })
 
   if fits.is_empty() { return none }

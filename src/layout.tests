@@ -1,19 +1,16 @@
 import ./samples { item, wetsuits }
 
 // A slow and obvious score, which looks at every size for every cell.
-fn plain_score(fits: [Fit], along: [Size], across: [Size]) -> Score {
-  var score = Score {}
+fn plain_score(fits: [Fit], along: [Size], across: [Size]) -> Int {
+  var score = 0
   for r in 1..along.size {
     for c in 1..across.size {
       area = (along[r] - along[r - 1]) * (across[c] - across[c - 1])
-      count = fits.count(
-        fit => fit.along.low <= along[r - 1]
-          and along[r] <= fit.along.high
-          and fit.across.low <= across[c - 1]
-          and across[c] <= fit.across.high
-      )
-      if count >= 1 { score.covered += area }
-      if count >= 2 { score.with_fallback += area }
+      depths = fits
+        .filter(fit => fit.along.low <= along[r - 1] and along[r] <= fit.along.high)
+        .filter(fit => fit.across.low <= across[c - 1] and across[c] <= fit.across.high)
+        .map(fit => Int(fit.depth))
+      if depths.size > 0 { score += area * (200 + depths.sorted().last_items(2).sum()) }
     }
   }
 
@@ -36,11 +33,12 @@ test "on small stocks, the search does as well as trying every layout" {
   var rng = random.new(each(0..60))
   var fits = List<Fit>()
   for _ in 0..rng.between(1, 7) {
-    fits.push(Fit { along: random_steps(edit rng), across: random_steps(edit rng) })
+    depth = rng.between(1, 100)
+    fits.push(Fit { along: random_steps(edit rng), across: random_steps(edit rng), depth })
   }
 
   limits = Limits { rows: rng.between(1, 4), columns: rng.between(1, 4) }
-  var best = (Score {}, 0)
+  var best = (0, 0)
   for along in all_lines(limits.rows) {
     for across in all_lines(limits.columns) {
       next = (plain_score(fits, along, across), -along.size - across.size)
@@ -80,4 +78,10 @@ test "a gap between sizes gets a row of its own" {
 test "there's no chart without a size in stock that spans a whole step" {
   expect headings(wetsuits([item("M", 0, "170-178 cm", "68-77 kg")]), :metric, 8, 6) == []
   expect headings(wetsuits([item("M", 1, "170.5-171.5 cm", "68-77 kg")]), :metric, 8, 6) == []
+}
+
+test "a well-stocked size isn't passed over for a scarce one that fits a few more people" {
+  gear =
+    wetsuits([item("M", 10, "170-180 cm", "65-78 kg"), item("Wide", 1, "169-180 cm", "65-79 kg")])
+  expect headings(gear, :metric, 1, 1) == ["170 to 180 cm", "65 to 78 kg"]
 }
