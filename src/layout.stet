@@ -11,7 +11,11 @@ import ./scale { Scale, System }
 import ./stock { Gear }
 
 pub type BandCount = Int where it >= 1, "has to be at least 1"
-pub data Limits { rows: BandCount, columns: BandCount }
+pub type Percent = Decimal(2)
+pub type MinGain = Percent where 0 <= it <= 100, "has to be from 0 to 100"
+
+// A row or a column has to add `min_gain` percent of the best score, or it's just clutter.
+pub data Limits { rows: BandCount, columns: BandCount, min_gain: MinGain }
 
 const random_starts = 100
 const worth_of_any_size = 200  // See `Choices.worth`.
@@ -25,8 +29,12 @@ type Depth = Int where 0 <= it <= 100
 // Whom a size fits. `along` is the measurement whose lines are being chosen.
 data Fit { along: Steps, across: Steps, depth: Depth }
 
-// The score adds up each cell's area times its `Choices.worth`.
+// The score adds up each cell's area times its `Choices.worth`, less the cost of each band.
 data Layout { along: Lines, across: Lines, score: Int }
+
+data Budget { along: BandCount, across: BandCount, band_cost: Int }
+
+fn Budget.turned(self) -> Budget { Budget { ..self, along: @across, across: @along } }
 
 fn Fit.turned(self) -> Fit { Fit { along: @across, across: @along, depth: @depth } }
 
@@ -105,11 +113,11 @@ fn Scorer.scores_from(self, start: Size) -> List<Int> {
 data Run { score: Int, previous: Size }
 
 // Returns the best lines along, for these lines across. Of equally good ones, it has the fewest.
-fn best_along(fits: [Fit], across: Lines, limit: BandCount) -> Layout {
+fn best_along(fits: [Fit], across: Lines, budget: Budget) -> Layout {
   require not fits.is_empty()
 
   ends = candidates(fits)
-  most = min(limit, ends.size - 1)
+  most = min(budget.along, ends.size - 1)
   var scorer = Scorer(across, ends)
 
   // runs[end][count] has `count` bands. A run can begin anywhere.
@@ -124,7 +132,7 @@ fn best_along(fits: [Fit], across: Lines, limit: BandCount) -> Layout {
     for end in start + 1..ends.size {
       for count in 0..most {
         before = runs[start][count] else break
-        score = before.score + gains[end]
+        score = before.score + gains[end] - budget.band_cost
         if runs[end][count + 1] is some(best) and best.score >= score { continue }
         runs[end][count + 1] = Run { score, previous: start }
       }
@@ -132,7 +140,7 @@ fn best_along(fits: [Fit], across: Lines, limit: BandCount) -> Layout {
   }
 
   (along, score) = best_run(runs, ends)
-  Layout { along, across, score }
+  Layout { along, across, score: score - budget.band_cost * (across.size - 1) }
 }
 
 // Picks the best run that has the fewest bands, and follows it back to find its lines.
@@ -154,15 +162,16 @@ fn best_run(runs: [List<Run?>], ends: [Size]) -> (Lines, Int) {
   (lines.reversed(), score)
 }
 
-// Takes turns at the lines across and the lines along, starting from `across`, until neither helps.
-fn climb(fits: [Fit], across: Lines, along_limit: BandCount, across_limit: BandCount) -> Layout {
-  turned = fits.map(fit => fit.turned())
+// Chooses the lines along for these lines across, and then new lines across for those.
+fn take_turns(fits: [Fit], across: Lines, budget: Budget) -> Layout {
+  along = best_along(fits, across, budget).along
+  best_along(fits.map(fit => fit.turned()), along, budget.turned()).turned()
+}
 
-  // The start may have too many lines, so it isn't an answer until both sets have been chosen.
-  var best = best_along(turned, best_along(fits, across, along_limit).along, across_limit).turned()
+fn climb(fits: [Fit], start: Lines, budget: Budget) -> Layout {
+  var best = take_turns(fits, start, budget)
   loop {
-    next =
-      best_along(turned, best_along(fits, best.across, along_limit).along, across_limit).turned()
+    next = take_turns(fits, best.across, budget)
     if not next.beats(best) { return best }
     best = next
   }
@@ -170,24 +179,31 @@ fn climb(fits: [Fit], across: Lines, along_limit: BandCount, across_limit: BandC
 
 // Climbs from every candidate line across at once, and from random choices of them. The seed is
 // fixed, so the same stock always gives the same chart.
-fn best_climb(fits: [Fit], along_limit: BandCount, across_limit: BandCount) -> Layout {
+fn best_climb(fits: [Fit], budget: Budget) -> Layout {
   ends = candidates(fits.map(fit => fit.turned()))
-  var best = climb(fits, ends, along_limit, across_limit), rng = random.new(1)
-  if across_limit >= ends.size - 1 { return best }
+  most = min(budget.across, ends.size - 1)
+  var best = climb(fits, ends, budget), rng = random.new(1)
   for _ in 0..random_starts {
     // allow(slow-guard): checking the order of a few lines costs far less than the climb.
-    next = climb(fits, rng.sample(ends, across_limit + 1).sorted(), along_limit, across_limit)
+    next = climb(fits, rng.sample(ends, rng.between(1, most) + 1).sorted(), budget)
     if next.beats(best) { best = next }
   }
 
   best
 }
 
-// The rows are `along` in the result.
-fn search(fits: [Fit], limits: Limits) -> Layout {
-  rows_first = best_climb(fits, limits.rows, limits.columns)
-  columns_first = best_climb(fits.map(fit => fit.turned()), limits.columns, limits.rows).turned()
-  if columns_first.beats(rows_first) { columns_first } else { rows_first }
+fn search(fits: [Fit], budget: Budget) -> Layout {
+  along_first = best_climb(fits, budget)
+  across_first = best_climb(fits.map(fit => fit.turned()), budget.turned()).turned()
+  if across_first.beats(along_first) { across_first } else { along_first }
+}
+
+// The rows are `along` in the result. A first search finds what `min_gain` is a percentage of.
+fn best_layout(fits: [Fit], limits: Limits) -> Layout {
+  free = Budget { along: limits.rows, across: limits.columns, band_cost: 0 }
+  fullest = search(fits, free)
+  band_cost = fullest.score * limits.min_gain.units / Percent(100).units
+  if band_cost == 0 { fullest } else { search(fits, Budget { ..free, band_cost }) }
 }
 
 fn whole_steps(span: Span, scale: Scale) -> Steps? {
@@ -210,6 +226,6 @@ pub fn plan(gear: Gear, system: System, limits: Limits) -> Chart? {
   })
 
   if fits.is_empty() { return none }
-  best = search(fits, limits)
+  best = best_layout(fits, limits)
   Chart(gear.items, Axis(row_scale, best.along), Axis(column_scale, best.across))
 }

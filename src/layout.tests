@@ -1,8 +1,8 @@
 import ./samples { item, wetsuits }
 
 // A slow and obvious score, which looks at every size for every cell.
-fn plain_score(fits: [Fit], along: [Size], across: [Size]) -> Int {
-  var score = 0
+fn plain_score(fits: [Fit], along: [Size], across: [Size], band_cost: Int) -> Int {
+  var score = -band_cost * (along.size + across.size - 2)
   for r in 1..along.size {
     for c in 1..across.size {
       area = (along[r] - along[r - 1]) * (across[c] - across[c - 1])
@@ -37,23 +37,31 @@ test "on small stocks, the search does as well as trying every layout" {
     fits.push(Fit { along: random_steps(edit rng), across: random_steps(edit rng), depth })
   }
 
-  limits = Limits { rows: rng.between(1, 4), columns: rng.between(1, 4) }
-  var best = (0, 0)
-  for along in all_lines(limits.rows) {
-    for across in all_lines(limits.columns) {
-      next = (plain_score(fits, along, across), -along.size - across.size)
+  budget = Budget { along: rng.between(1, 4), across: rng.between(1, 4), band_cost: each(0, 300) }
+  var best = (Int.min_value(), 0)
+  for along in all_lines(budget.along) {
+    for across in all_lines(budget.across) {
+      next = (plain_score(fits, along, across, budget.band_cost), -along.size - across.size)
       if next > best { best = next }
     }
   }
 
-  found = search(fits, limits)
-  expect found.along.size <= limits.rows + 1 and found.across.size <= limits.columns + 1
-  expect (plain_score(fits, found.along, found.across), -found.along.size - found.across.size)
-    == best
+  found = search(fits, budget)
+  expect found.along.size <= budget.along + 1 and found.across.size <= budget.across + 1
+  expect (
+    plain_score(fits, found.along, found.across, budget.band_cost),
+    -found.along.size - found.across.size,
+  ) == best
 }
 
-fn headings(gear: Gear, system: System, rows: BandCount, columns: BandCount) -> List<Text> {
-  planned = plan(gear, system, Limits { rows, columns }) else return []
+fn headings(
+  gear: Gear,
+  system: System,
+  rows: BandCount,
+  columns: BandCount,
+  min_gain: MinGain = 0,
+) -> List<Text> {
+  planned = plan(gear, system, Limits { rows, columns, min_gain }) else return []
   planned.rows.headings() + planned.columns.headings()
 }
 
@@ -84,4 +92,12 @@ test "a well-stocked size isn't passed over for a scarce one that fits a few mor
   gear =
     wetsuits([item("M", 10, "170-180 cm", "65-78 kg"), item("Wide", 1, "169-180 cm", "65-79 kg")])
   expect headings(gear, :metric, 1, 1) == ["170 to 180 cm", "65 to 78 kg"]
+}
+
+test "a row that adds less than the minimum gain is dropped" {
+  // The second row adds 1 cm to 49, which is 2% of the best score.
+  gear = wetsuits([item("M", 1, "130-179 cm", "50-80 kg"), item("L", 1, "179-180 cm", "50-80 kg")])
+  expect headings(gear, :metric, 8, 6, 1.99)
+    == ["130 to under 179 cm", "179 to 180 cm", "50 to 80 kg"]
+  expect headings(gear, :metric, 8, 6, each(2, 100)) == ["130 to 179 cm", "50 to 80 kg"]
 }

@@ -1,11 +1,11 @@
-// fitting-charts STOCK FOLDER [--rows N] [--columns N]
+// fitting-charts STOCK FOLDER [--rows N] [--columns N] [--min-gain PERCENT]
 import cli
 import codec
 import io
 import printf
 import sha256
 import system
-import ./layout { BandCount, Limits }
+import ./layout { BandCount, Limits, MinGain }
 import ./printout { File }
 import ./stock_file
 
@@ -18,9 +18,12 @@ data Options {
   folder: cli.File,
   rows: BandCount = 8,     // the most rows that a chart may have
   columns: BandCount = 7,  // the most columns that a chart may have
+  min_gain: MinGain = 2,   // drop a row or a column that improves a chart by less than this
 }
 
-Options is cli.Cli { stock as "STOCK", folder as "FOLDER" }
+Options is cli.Cli {
+  stock as "STOCK", folder as "FOLDER", min_gain as "--min-gain PERCENT"
+}
 
 const exit_bad_stock: u8 = 1
 const exit_cannot_start: u8 = 2
@@ -31,9 +34,7 @@ fn report(exit_code: u8, message: Str) -> u8 {
 }
 
 // A short code that changes with the stock file or the options.
-fn edition(text: Str, limits: Limits) -> Text {
-  codec.hex(sha256.sha256("{limits.rows} {limits.columns} {text}")[..3])
-}
+fn edition(text: Str, limits: Limits) -> Text { codec.hex(sha256.sha256("{limits} {text}")[..3]) }
 
 fn would_replace(stock: Path, folder: Path, files: [File]) -> Bool {
   files.any(file => io.is_same_file(stock, "{folder}/{file.name}"))
@@ -62,7 +63,7 @@ fn main() -> u8 {
     return exit_bad_stock
   }
 
-  limits = Limits { rows: options.rows, columns: options.columns }
+  limits = Limits { rows: options.rows, columns: options.columns, min_gain: options.min_gain }
   made = printout.make(stock, limits, edition(text, limits))
   folder = options.folder.path()
   {

@@ -36,7 +36,8 @@ test "it saves a chart in each system, and sums them up" with scenarios {
 
 test "the options limit a chart's size, and change its edition" with scenarios {
   with_tool(() => {
-    footer = "<footer>Edition {edition(two_suits, Limits { rows: 8, columns: 7 })}</footer>"
+    footer =
+      "<footer>Edition {edition(two_suits, Limits { rows: 8, columns: 7, min_gain: 2 })}</footer>"
     _ = run_command("stock.csv out")
     expect page_text("charts-metric").contains(footer)
     expect run_command("stock.csv out --rows 2 --columns 1").stdout
@@ -73,6 +74,7 @@ test "a wrong command line exits with 2" with scenarios {
     expect run_command("missing.csv out") == failure(2, "missing.csv: no such file or folder")
     expect run_command("stock.csv").exit_code == 2
     expect run_command("stock.csv out --rows 0").exit_code == 2
+    expect run_command("stock.csv out --min-gain 101").exit_code == 2
   })
 }
 
