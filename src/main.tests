@@ -7,7 +7,7 @@ const two_suits = header
   + "Wetsuits,Tidewell,Breaker,S,2,160-170 cm,55-70 kg\n"
   + "Wetsuits,Tidewell,Breaker,M,3,170-180 cm,65-80 kg\n"
 
-const saved = "Saved in out: charts-metric.html, charts-customary.html\n"
+const saved = "Saved in out: charts-metric.html, charts-customary.html, rack-tags.html\n"
 
 fn with_tool(scene: fn()) {
   scenarios.run(main, autostart: false, files: [("stock.csv", two_suits)], scene)
@@ -31,6 +31,7 @@ test "it saves a chart in each system, and sums them up" with scenarios {
 
     expect page_text("charts-metric").contains("160 to under 170 cm")
     expect page_text("charts-customary").contains("122 to under 144 lb")
+    expect page_text("rack-tags").contains("Wetsuits · 3 owned")
   })
 }
 

@@ -4,6 +4,7 @@ import ./chart { Chart }
 import ./coverage { Loss }
 import ./layout { Limits }
 import ./page
+import ./rack_tags
 import ./scale { System }
 import ./stock { Gear }
 import ./wall_chart
@@ -35,5 +36,7 @@ pub fn make(stock: [Gear], limits: Limits, edition: Str) -> Printout {
     files.push(File { name: "charts-{system.name}.html", contents })
   }
 
+  tags = stock.map(gear => rack_tags.sheet(gear))
+  files.push(File { name: "rack-tags.html", contents: page.document("Rack tags", edition, tags) })
   Printout { files, summary: lines }
 }

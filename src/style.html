@@ -20,6 +20,14 @@
   .chart .fallback { font-size: 8pt; margin-top: 0.5mm }
   .chart .empty { color: #666; text-align: center; vertical-align: middle }
 
+  .tag { display: inline-block; vertical-align: top; width: 84mm; min-height: 40mm; padding: 2mm;
+    border: 1px dashed #555; break-inside: avoid }
+  .tag .name { font-size: 13pt; padding: 2mm }
+  .tag .name b { font-size: 28pt }
+  .tag table { width: 100%; margin-top: 1mm; font-size: 9pt }
+  .tag th, .tag td { border: 0; padding: 0.5mm 1mm; text-align: left }
+  .tag p { margin: 1mm; font-size: 8pt }
+
   .tint0 { background: #d6eaf8 }
   .tint1 { background: #fde8c8 }
   .tint2 { background: #d8f0d3 }
