@@ -19,7 +19,7 @@ pub fn nothing_fits(items: [Item]) -> List<Region> {
   everyone.without(items.filter(item => item.is_in_stock()).map(item => item.fit))
 }
 
-fn all_cells(chart: Chart?) -> List<Cell> {
+pub fn all_cells(chart: Chart?) -> List<Cell> {
   shown = chart else return []
   shown.cells.flat_map(row => row)
 }

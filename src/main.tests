@@ -7,7 +7,8 @@ const two_suits = header
   + "Wetsuits,Tidewell,Breaker,S,2,160-170 cm,55-70 kg\n"
   + "Wetsuits,Tidewell,Breaker,M,3,170-180 cm,65-80 kg\n"
 
-const saved = "Saved in out: charts-metric.html, charts-customary.html, rack-tags.html\n"
+const saved = "Saved in out: charts-metric.html, charts-customary.html, rack-tags.html, "
+  + "nothing-fits.html, lost-coverage.html\n"
 
 fn with_tool(scene: fn()) {
   scenarios.run(main, autostart: false, files: [("stock.csv", two_suits)], scene)
@@ -21,7 +22,7 @@ fn page_text(name: Str) -> Text {
   read_file("out/{name}.html") else panic("it should be saved")
 }
 
-test "it saves a chart in each system, and sums them up" with scenarios {
+test "it saves every page, and sums up the charts" with scenarios {
   with_tool(() => {
     expect run_command("stock.csv out") == CommandResult {
       stdout: "Wetsuits, metric: 2 rows by 3 columns, covering 99% of what the stock fits\n"
@@ -32,6 +33,8 @@ test "it saves a chart in each system, and sums them up" with scenarios {
     expect page_text("charts-metric").contains("160 to under 170 cm")
     expect page_text("charts-customary").contains("122 to under 144 lb")
     expect page_text("rack-tags").contains("Wetsuits · 3 owned")
+    expect page_text("nothing-fits").contains("<td>over 180 cm</td><td>any</td>")
+    expect page_text("lost-coverage").contains("<td>exactly 170 cm</td><td>55 to under 65 kg</td>")
   })
 }
 

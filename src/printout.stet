@@ -5,6 +5,7 @@ import ./coverage { Loss }
 import ./layout { Limits }
 import ./page
 import ./rack_tags
+import ./reports
 import ./scale { System }
 import ./stock { Gear }
 import ./wall_chart
@@ -21,22 +22,29 @@ fn summary(gear: Gear, system: System, chart: Chart?, losses: [Loss]) -> Text {
   "{label}: {rows} by {columns}, covering {percent}% of what the stock fits"
 }
 
+fn file(name: Str, title: Str, edition: Str, sheets: [Html]) -> File {
+  File { name: "{name}.html", contents: page.document(title, edition, sheets) }
+}
+
 pub fn make(stock: [Gear], limits: Limits, edition: Str) -> Printout {
-  var files = List<File>(), lines = List<Text>()
+  var files = List<File>(), lost_sheets = List<Html>(), lines = List<Text>()
   for system in System.all {
     var sheets = List<Html>()
     for gear in stock {
       chart = layout.plan(gear, system, limits)
       losses = coverage.lost(gear.items, chart)
       sheets.push(wall_chart.sheet(gear, system, chart))
+      lost_sheets.push(reports.lost_coverage_sheet(gear, system, chart, losses))
       lines.push(summary(gear, system, chart, losses))
     }
 
-    contents = page.document("{system.title} fitting charts", edition, sheets)
-    files.push(File { name: "charts-{system.name}.html", contents })
+    files.push(file("charts-{system.name}", "{system.title} fitting charts", edition, sheets))
   }
 
-  tags = stock.map(gear => rack_tags.sheet(gear))
-  files.push(File { name: "rack-tags.html", contents: page.document("Rack tags", edition, tags) })
+  tag_sheets = stock.map(gear => rack_tags.sheet(gear))
+  nothing_fits_sheets = stock.map(gear => reports.nothing_fits_sheet(gear))
+  files.push(file("rack-tags", "Rack tags", edition, tag_sheets))
+  files.push(file("nothing-fits", "People nothing fits", edition, nothing_fits_sheets))
+  files.push(file("lost-coverage", "Lost coverage", edition, lost_sheets))
   Printout { files, summary: lines }
 }

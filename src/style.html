@@ -28,6 +28,10 @@
   .tag th, .tag td { border: 0; padding: 0.5mm 1mm; text-align: left }
   .tag p { margin: 1mm; font-size: 8pt }
 
+  h2 { font-size: 12pt; margin: 5mm 0 2mm; break-after: avoid }
+  .list th { background: #eceff1; text-align: left }
+  .list th, .list td { border-color: #b0bec5; padding: 0.7mm 3mm }
+
   .tint0 { background: #d6eaf8 }
   .tint1 { background: #fde8c8 }
   .tint2 { background: #d8f0d3 }
