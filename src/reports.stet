@@ -2,6 +2,7 @@
 import markup
 import ./chart { Cell, Chart }
 import ./coverage { Loss }
+import ./coverage_map
 import ./region { Region }
 import ./scale { System }
 import ./stock { Gear, Item }
@@ -69,6 +70,7 @@ pub fn lost_coverage_sheet(gear: Gear, system: System, chart: Chart?, losses: [L
   """
     <h1>{gear.name} <small>Lost coverage, {system.title} chart</small></h1>
     <p>{overview}</p>
+    {coverage_map.draw(gear, system, coverage.offered(chart), losses.map(loss => loss.region))}
     <h2>People the stock fits, but the chart offers nothing</h2>
     {lost_listing(gear, system, losses)}{rounding_note}
     <h2>Boxes with no fallback, though some of their people could have one</h2>
