@@ -17,7 +17,6 @@ pub type MinGain = Percent where 0 <= it <= 100, "has to be from 0 to 100"
 // A row or a column has to add `min_gain` percent of the best score, or it's just clutter.
 pub data Limits { rows: BandCount, columns: BandCount, min_gain: MinGain }
 
-const random_starts = 100
 const worth_of_any_size = 200  // See `Choices.worth`.
 
 // A range in whole steps of a scale.
@@ -177,13 +176,18 @@ fn climb(fits: [Fit], start: Lines, budget: Budget) -> Layout {
   }
 }
 
+// A climb's time grows with the square of the number of candidates. A real shop's stock gets all
+// 100 starts, and one with hundreds of different range ends gets fewer, so that it's done in
+// seconds.
+fn random_starts(candidate_count: Int) -> Int { min(100, 8_000_000 / candidate_count.pow(2)) }
+
 // Climbs from every candidate line across at once, and from random choices of them. The seed is
 // fixed, so the same stock always gives the same chart.
 fn best_climb(fits: [Fit], budget: Budget) -> Layout {
   ends = candidates(fits.map(fit => fit.turned()))
   most = min(budget.across, ends.size - 1)
   var best = climb(fits, ends, budget), rng = random.new(1)
-  for _ in 0..random_starts {
+  for _ in 0..random_starts(ends.size + candidates(fits).size) {
     // allow(slow-guard): checking the order of a few lines costs far less than the climb.
     next = climb(fits, rng.sample(ends, rng.between(1, most) + 1).sorted(), budget)
     if next.beats(best) { best = next }
