@@ -6,7 +6,11 @@
   person, and the gap is on the list of people nothing fits. A manager who trusts the sizes to meet
   can enter 160-170.
 - **Which size is the first choice?** The spec doesn't say. It's the one that the shop owns most of,
-  since that's the likeliest to be on the rack.
+  since that's the likeliest to be on the rack. Ties go to the size whose range is best centered
+  on the cell, and then to the earlier row of the file.
+- **How small is small, and whose coverage matters most?** The spec gives no numbers, so the limits are
+  options. There's no data on customers, so every pair of measurements counts the same, and the
+  percentages are of measurements and not of customers.
 
 ## Rules that must always hold
 1. A size in a cell fits everyone in that cell, in metric and in customary units.
@@ -15,5 +19,26 @@
    again.
 4. A cell is empty, or has no fallback, only if no size, or no second size, fits all of it.
 5. Everyone whom the stock fits is either offered a size by the chart or listed for the manager.
-6. The list of people nothing fits has all of them, and nobody else.
+6. The list of people nothing fits has all of them, and nobody else, apart from rounding marked ≈.
 7. A rack tag never promises a wider range than the maker does.
+
+## Other rules
+- Lines fall on whole centimeters, kilograms and pounds, and on half inches. So where two sizes meet
+  between two of those, as 5'11" does in centimeters, neither fits the thin band there.
+- Someone exactly on a line is in the band that begins there. The last band includes both its ends.
+- The two systems' charts are chosen separately, so they may offer one person different sizes.
+- Lines are chosen for the best score. A filled cell scores its area, and up to as much again for
+  how well its two sizes are stocked. `--min-gain` is a percentage of that score.
+- The same stock and options always give the same pages.
+- A measurement whose name contains "height" is printed in feet and inches, and other lengths in inches.
+- Lists round outward to a tenth of a unit, and tags round inward. A tag says Ask for a range that's
+  too narrow for that. Percentages round down, so 100% means that nobody is lost.
+- A lost person is listed once, under the first size in the file that fits them.
+- A range needs two different ends and a unit, with a decimal point and up to three decimals. For
+  "up to 80 kg", enter 0-80 kg. Shoe sizes don't convert exactly, so enter a boot's length.
+- A length over 10 m or a weight over 1,000 kg is refused as a slip.
+- Names of gear, columns and sizes are matched ignoring case and extra spaces. A size that's entered
+  twice for one kind of gear is refused.
+- The stock file is UTF-8, and may be separated by commas, semicolons or tabs.
+- A run replaces the five pages, and touches nothing else in the folder. It refuses to replace the
+  stock file.
