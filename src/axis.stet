@@ -35,8 +35,6 @@ pub fn Axis.new(scale: Scale, lines: Lines) -> Axis {
   last = lines.size - 2
   var bands = List<Span>()
   for i in 0..last + 1 {
-    invariant bands.size == i
-    invariant if i > 0 { bands[0].low == lines[0] * scale.step }
     invariant if 0 < i <= last { bands[i - 1].high == lines[i] * scale.step - 1 }
     invariant every amount: Int {
       if i > 0 and bands[0].low <= amount <= bands[i - 1].high {

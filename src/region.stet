@@ -97,13 +97,7 @@ fn cut_out(pieces: [Region], hole: Region) -> List<Region> {
   }
 
   var left = List<Region>()
-  for at, piece in pieces {
-    invariant every person: Person {
-      is_in(left, person) == (is_in(pieces[..at], person) and not hole.has(person))
-    }
-
-    left.append(piece.around(hole))
-  }
+  for piece in pieces { left.append(piece.around(hole)) }
 
   left
 }
@@ -137,13 +131,7 @@ pub fn Region.without(self, holes: [Region]) -> List<Region> {
   }
 
   var pieces: List<Region> = [self]
-  for at, hole in holes {
-    invariant every person: Person {
-      is_in(pieces, person) == (@has(person) and not is_in(holes[..at], person))
-    }
-
-    pieces = cut_out(pieces, hole)
-  }
+  for hole in holes { pieces = cut_out(pieces, hole) }
 
   joined(pieces)
 }
