@@ -1,5 +1,6 @@
 // The units that measurements are printed in, and the words for a span in each of them.
 import ./region { Amount, Span, unlimited }
+import ./units { Unit, unit_named }
 
 pub table System | title: Str {
   metric         | "Metric"
@@ -8,12 +9,19 @@ pub table System | title: Str {
 
 // `tenth` is the Amount in a tenth of the unit, which is the finest that's printed. A chart's lines
 // fall on multiples of `step`: a centimeter, a kilogram, half an inch or a pound.
-pub table Scale   | tenth: Int      | step: Int         | suffix: Str {
-  centimeters     | 1_000_000       | 10_000_000        | " cm"
-  kilograms       | 100_000_000_000 | 1_000_000_000_000 | " kg"
-  inches          | 2_540_000       | 12_700_000        | " in"
-  feet_and_inches | 2_540_000       | 12_700_000        | ""
-  pounds          | 45_359_237_000  | 453_592_370_000   | " lb"
+pub table Scale   | unit: Unit  | tenth: Int      | step: Int         | suffix: Str {
+  centimeters     | :centimeter | 1_000_000       | 10_000_000        | " cm"
+  kilograms       | :kilogram   | 100_000_000_000 | 1_000_000_000_000 | " kg"
+  inches          | :inch       | 2_540_000       | 12_700_000        | " in"
+  feet_and_inches | :inch       | 2_540_000       | 12_700_000        | ""
+  pounds          | :pound      | 45_359_237_000  | 453_592_370_000   | " lb"
+}
+
+// A unit is the same size when it's printed as when it's read, and goes by the same name.
+claim every scale: Scale { scale.tenth == 100 * scale.unit.thousandth }
+
+claim every scale: Scale {
+  scale is :feet_and_inches or unit_named(scale.suffix.trim_prefix(" ")) == scale.unit
 }
 
 // A step is a whole number of tenths, so a chart's lines are printed exactly.

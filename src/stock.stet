@@ -19,6 +19,10 @@ pub fn Item.name(self) -> Text { "{@model_name()} {@size}" }
 
 // People give their height in feet and inches, but their chest or hips in inches alone.
 pub fn Measurement.scale(self, system: System) -> Scale {
+  // A length is never printed as a weight, or on the other system's chart.
+  claim result.unit.dimension == @dimension
+  claim (result.unit is :centimeter | :kilogram) == (system is :metric)
+
   match (@dimension, system) {
     (:length, :metric) => :centimeters
     (:length, :customary) if @name.lower_ascii().contains("height") => :feet_and_inches

@@ -9,19 +9,27 @@ pub table Dimension | limit: Amount         | limit_text: Str {
   weight            | 1_000_000_000_000_000 | "1,000 kg"
 }
 
-// `thousandth` is the Amount in a thousandth of the unit. An inch is 2.54 cm and a pound is
-// 0.45359237 kg, both by definition.
-table Unit   | dimension: Dimension | thousandth: Int {
-  millimeter | :length              | 1_000
-  centimeter | :length              | 10_000
-  meter      | :length              | 1_000_000
-  inch       | :length              | 25_400
-  foot       | :length              | 304_800
-  kilogram   | :weight              | 1_000_000_000
-  pound      | :weight              | 453_592_370
+// `thousandth` is the Amount in a thousandth of the unit.
+pub table Unit | dimension: Dimension | thousandth: Int {
+  millimeter   | :length              | 1_000
+  centimeter   | :length              | 10_000
+  meter        | :length              | 1_000_000
+  inch         | :length              | 25_400
+  foot         | :length              | 304_800
+  kilogram     | :weight              | 1_000_000_000
+  pound        | :weight              | 453_592_370
 }
 
-table unit_named(name: Str) -> Unit? {
+// The factors are the units' definitions, with nothing rounded. An inch is 2.54 cm, and a pound is
+// 0.45359237 kg.
+claim Unit.centimeter.thousandth == 10 * Unit.millimeter.thousandth
+claim Unit.meter.thousandth == 100 * Unit.centimeter.thousandth
+claim 100 * Unit.inch.thousandth == 254 * Unit.centimeter.thousandth
+claim Unit.foot.thousandth == 12 * Unit.inch.thousandth
+claim 100_000_000 * Unit.pound.thousandth == 45_359_237 * Unit.kilogram.thousandth
+claim every unit: Unit { (unit.dimension is :weight) == (unit is :kilogram | :pound) }
+
+pub table unit_named(name: Str) -> Unit? {
   "mm"                                      => :millimeter
   "cm"                                      => :centimeter
   "m"                                       => :meter
@@ -95,6 +103,12 @@ fn parse_end(text: Str) -> End {
   End { number, unit, inches }
 }
 
+// What the maker meant by this end, if its number is in that unit.
+spec fn End.meaning(self, unit: Unit) -> Int {
+  inches = if @inches is some(written) { written.units } else { 0 }
+  @number.units * unit.thousandth + inches * Unit.inch.thousandth
+}
+
 fn End.amount(self, unit: Unit) -> Amount {
   var exact = i128(@number.units) * unit.thousandth
   if @inches is some(inches) { exact += i128(inches.units) * Unit.inch.thousandth }
@@ -102,17 +116,24 @@ fn End.amount(self, unit: Unit) -> Amount {
   Int(exact)
 }
 
-pub fn parse_range(text: Str) -> Range {
-  plain = text.lower_ascii()
-    .replace("\u{a0}", " ")
-    .replace("–", "-")
-    .replace("—", "-")
-    .replace(" to ", "-")
-  [low_text, high_text] = plain.split('-').list() else fail RangeError.not_a_range
-  low = parse_end(low_text)
-  high = parse_end(high_text)
+// In 170-178 cm, the unit is for both ends.
+fn range_between(low: End, high: End) -> Range {
+  // Both ends are just what the maker wrote, and measure the same thing.
+  claim if succeeds {
+    high.unit is some(unit)
+      and result.span.low == low.meaning(low.unit else unit)
+      and result.span.high == high.meaning(unit)
+      and result.dimension == unit.dimension
+      and result.dimension == (low.unit else unit).dimension
+  }
 
-  // In 170-178 cm, the unit is for both ends.
+  // A range is accepted if its units are clear, and it rises and is within the limit.
+  claim succeeds
+    == (high.unit is some(unit)
+      and (low.unit is not none or high.inches is none)
+      and (low.unit else unit).dimension == unit.dimension
+      and low.meaning(low.unit else unit) < high.meaning(unit) <= unit.dimension.limit)
+
   high_unit = high.unit else fail RangeError.no_unit
   if low.unit is none and high.inches is not none { fail RangeError.no_unit }
   low_unit = low.unit else high_unit
@@ -122,4 +143,14 @@ pub fn parse_range(text: Str) -> Range {
   to = high.amount(high_unit)
   if from >= to { fail RangeError.not_rising }
   Range { dimension: high_unit.dimension, span: Span { low: from, high: to } }
+}
+
+pub fn parse_range(text: Str) -> Range {
+  plain = text.lower_ascii()
+    .replace("\u{a0}", " ")
+    .replace("–", "-")
+    .replace("—", "-")
+    .replace(" to ", "-")
+  [low_text, high_text] = plain.split('-').list() else fail RangeError.not_a_range
+  range_between(parse_end(low_text), parse_end(high_text))
 }

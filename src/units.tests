@@ -35,6 +35,22 @@ test "pounds and kilograms convert exactly" {
     == Span { low: 1_000_000_000, high: 1_000_000_000_000_000 }
 }
 
+test "every way to write a unit means that unit" {
+  (names, nanos) = each(
+    ("mm", 1_000_000),
+    ("cm", 10_000_000),
+    ("m", 1_000_000_000),
+    ("in inch inches \" '' ” \u{2033} ’’", 25_400_000),
+    ("ft foot feet ' ’ ′", 304_800_000),
+    ("kg kgs", 1_000_000_000_000),
+    ("lb lbs pound pounds", 453_592_370_000),
+  )
+
+  for name in names.words() {
+    expect parse_range("1-2.5 {name}").span == Span { low: nanos, high: nanos * 5 / 2 }
+  }
+}
+
 test "a range that could be misread is refused" {
   expect parse_range(
     each("", "170 cm", "80+ kg", "-5-10 kg", "1-2-3 cm", "up to 80 kg")
