@@ -1,6 +1,7 @@
 // A chart's rows, or its columns.
 import ./region { Span }
 import ./scale { Scale }
+import ./wording
 
 // Where the lines between bands go, counted in a scale's steps. The first and last are the chart's
 // edges.
@@ -23,6 +24,7 @@ pub type Axis { pub readonly scale: Scale, pub readonly bands: List<Span> }
 
   // Every line is on a whole step, so a band's heading needs no rounding.
   claim every band in @bands { band.low % @scale.step == 0 }
+  claim every i in 0..@bands.size - 1 { (@bands[i].high + 1) % @scale.step == 0 }
   claim @bands[@bands.size - 1].high % @scale.step == 0
 
 // Someone who's exactly on a line belongs to the band that begins there. The far edge has no such
@@ -49,4 +51,31 @@ pub fn Axis.new(scale: Scale, lines: Lines) -> Axis {
   Axis { scale, bands }
 }
 
-pub fn Axis.headings(self) -> List<Text> { @bands.map(band => @scale.describe(band)) }
+pub fn Axis.headings(self) -> List<Text> {
+  // Each heading, as it's printed, names just the people in its band.
+  claim result.size == @bands.size
+  claim every i, heading in result { wording.names_just(@scale, heading, @bands[i]) }
+
+  @bands.map(band => @scale.describe(band))
+}
+
+// The harm to rule out: staff find two headings that could mean the customer, or find none though
+// the customer is neither below the first nor beyond the last.
+pub proof fn one_heading_each(axis: Axis, amount: Int) {
+  spec headings = axis.headings()
+  claim every i, heading in headings {
+    every j, other in headings {
+      if wording.names(axis.scale, heading, amount) and wording.names(axis.scale, other, amount) {
+        i == j
+      }
+    }
+  }
+
+  claim if axis.bands[0].low <= amount <= axis.bands[axis.bands.size - 1].high {
+    any heading in headings { wording.names(axis.scale, heading, amount) }
+  }
+
+  prove every i, band in axis.bands {
+    band.has(amount) == wording.names(axis.scale, headings[i], amount)
+  }
+}

@@ -2,6 +2,7 @@
 import ./axis { Axis }
 import ./region { Person, Region, Span }
 import ./stock { Item }
+import ./wording
 
 // `first` and `fallback` are positions in the chart's items.
 pub data Cell { region: Region, first: Size?, fallback: Size? }
@@ -89,11 +90,12 @@ pub fn Chart.new(items: [Item], rows: Axis, columns: Axis) -> Chart {
   Chart { items, rows, columns, cells }
 }
 
-// The harm to rule out: staff find a customer's row and column, and fetch gear that doesn't fit,
-// that the shop doesn't have, or that they've just found to be out.
+// The harm to rule out: staff find a customer's row and column by their printed headings, and fetch
+// gear that doesn't fit, that the shop doesn't have, or that they've just found to be out.
 pub proof fn staff_can_trust_it(chart: Chart, r: Size, c: Size, customer: Person) {
-  require r < chart.rows.bands.size and chart.rows.bands[r].has(customer.row)
-  require c < chart.columns.bands.size and chart.columns.bands[c].has(customer.column)
+  require r < chart.rows.bands.size and c < chart.columns.bands.size
+  require wording.names(chart.rows.scale, chart.rows.headings()[r], customer.row)
+  require wording.names(chart.columns.scale, chart.columns.headings()[c], customer.column)
 
   spec cell = chart.cells[r][c]
   claim every choice in [cell.first, cell.fallback] {

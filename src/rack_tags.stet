@@ -4,9 +4,23 @@ import ./page
 import ./region { Span }
 import ./scale { System }
 import ./stock { Gear, Item, Measurement }
+import ./wording
 
 // The range is rounded inward, so that a tag never promises more than the maker does.
 fn range_text(measurement: Measurement, span: Span, system: System) -> Text {
+  spec printed_in = measurement.scale(system)
+
+  // The words name nobody outside the maker's range, and give up less than a tenth at each end.
+  claim result == "Ask"
+    or (wording.reading(printed_in, result) is some(said)
+      and not said.low.is_rounded
+      and not said.high.is_rounded
+      and span.low <= said.low.amount < span.low + printed_in.tenth
+      and span.high - printed_in.tenth < said.high.amount <= span.high)
+  claim if span.high - span.low >= printed_in.tenth {
+    wording.reading(printed_in, result) is not none
+  }
+
   scale = measurement.scale(system)
   inner = scale.rounded_inward(span) else return "Ask"
   scale.describe(inner)

@@ -1,6 +1,7 @@
 // The units that measurements are printed in, and the words for a span in each of them.
 import ./region { Amount, Span, unlimited }
 import ./units { Unit, unit_named }
+import ./wording
 
 pub table System | title: Str {
   metric         | "Metric"
@@ -28,10 +29,18 @@ claim every scale: Scale {
 claim every scale: Scale { scale.step % scale.tenth == 0 }
 
 fn decimal(tenths: Int) -> Text {
+  claim if tenths >= 0 { wording.thousandths(result) == tenths * 100 }
+  claim if tenths >= 0 {
+    every c in result.bytes { c is '0'..='9' | '.' }
+  }
+
   if tenths % 10 == 0 { "{tenths / 10}" } else { "{tenths / 10}.{tenths % 10}" }
 }
 
 fn Scale.number(self, tenths: Int) -> Text {
+  claim if tenths >= 0 { wording.value(self, result) == tenths * @tenth }
+  claim if tenths >= 0 { wording.is_number(result) }
+
   if self is :feet_and_inches {
     "{tenths / 120}'{decimal(tenths % 120)}\""
   } else {
@@ -85,10 +94,31 @@ fn Scale.edge_text(self, edge: Edge, if_excluded: Str) -> Text {
 // Says who is in a span, as in "170 to under 175 cm". An end that falls between two tenths is
 // rounded outward and marked with ≈, so that nobody in the span is left out.
 pub fn Scale.describe(self, span: Span) -> Text {
+  // Read back, each end is the span's own. Or it's marked ≈, and is outside by less than a tenth.
+  claim wording.reading(self, result) is some(said)
+    and if said.low.is_rounded {
+      said.low.amount < span.low < said.low.amount + @tenth
+    } else {
+      said.low.amount == span.low
+    }
+    and if said.high.is_rounded {
+      said.high.amount - @tenth < span.high < said.high.amount
+    } else {
+      said.high.amount == span.high
+    }
+
+  // There's no ≈ if the span begins on a tenth, and ends on one or just under one.
+  claim if span.low % @tenth == 0 and (span.high % @tenth == 0 or (span.high + 1) % @tenth == 0) {
+    wording.names_just(self, result, span)
+  }
+
   low = @low_edge(span.low)
   high = @high_edge(span.high)
   from = @edge_text(low, "over")
   to = @edge_text(high, "under")
+  proof wording.ends_read_back(self, @number(low.tenths), low.tenths * @tenth)
+  proof wording.ends_read_back(self, @number(high.tenths), high.tenths * @tenth)
+  proof wording.phrases_read_back(self, from, to)
   if span.low == 0 and span.high == unlimited { return "any" }
   if span.low == span.high and low.kind is :included { return "exactly {from}{@suffix}" }
   if span.high == unlimited {
