@@ -8,7 +8,7 @@ import ./axis { Axis, Lines }
 import ./chart { Chart }
 import ./region { Span }
 import ./scale { Scale, System }
-import ./stock { Gear }
+import ./stock { Gear, Item }
 
 pub type BandCount = Int where it >= 1, "has to be at least 1"
 pub type Percent = Decimal(2)
@@ -32,6 +32,10 @@ data Fit { along: Steps, across: Steps, depth: Depth }
 data Layout { along: Lines, across: Lines, score: Int }
 
 data Budget { along: BandCount, across: BandCount, band_cost: Int }
+
+spec fn Layout.is_within(self, budget: Budget) -> Bool {
+  @along.size - 1 <= budget.along and @across.size - 1 <= budget.across
+}
 
 fn Budget.turned(self) -> Budget { Budget { ..self, along: @across, across: @along } }
 
@@ -114,6 +118,7 @@ data Run { score: Int, previous: Size }
 // Returns the best lines along, for these lines across. Of equally good ones, it has the fewest.
 fn best_along(fits: [Fit], across: Lines, budget: Budget) -> Layout {
   require not fits.is_empty()
+  claim result.along.size - 1 <= budget.along and result.across == across
 
   ends = candidates(fits)
   most = min(budget.along, ends.size - 1)
@@ -144,9 +149,17 @@ fn best_along(fits: [Fit], across: Lines, budget: Budget) -> Layout {
 
 // Picks the best run that has the fewest bands, and follows it back to find its lines.
 fn best_run(runs: [List<Run?>], ends: [Size]) -> (Lines, Int) {
+  claim any by_count in runs { result.0.size <= by_count.size }
+
   var finished = List<(Int, Int, Int)>()
   for end, by_count in runs {
+    invariant every each in finished { 0 <= each.2 < runs.size and 0 < -each.1 < runs[each.2].size }
+
     for count, run in by_count {
+      invariant every each in finished {
+        0 <= each.2 < runs.size and 0 < -each.1 < runs[each.2].size
+      }
+
       if count > 0 and run is some(found) { finished.push((found.score, -count, end)) }
     }
   }
@@ -154,20 +167,27 @@ fn best_run(runs: [List<Run?>], ends: [Size]) -> (Lines, Int) {
   (score, minus_count, last) = finished.max() else panic("any size has two ends")
   var at = last, lines: List<Size> = [ends[last]]
   for count in reverse 1..=-minus_count {
+    invariant lines.size == 1 - minus_count - count
+
     at = runs[at][count]?.previous else panic("a run extends a shorter one")
     lines.push(ends[at])
   }
 
+  prove lines.size <= runs[last].size
   (lines.reversed(), score)
 }
 
 // Chooses the lines along for these lines across, and then new lines across for those.
 fn take_turns(fits: [Fit], across: Lines, budget: Budget) -> Layout {
+  claim result.is_within(budget)
+
   along = best_along(fits, across, budget).along
   best_along(fits.map(fit => fit.turned()), along, budget.turned()).turned()
 }
 
 fn climb(fits: [Fit], start: Lines, budget: Budget) -> Layout {
+  claim result.is_within(budget)
+
   var best = take_turns(fits, start, budget)
   loop {
     next = take_turns(fits, best.across, budget)
@@ -184,6 +204,8 @@ fn random_starts(candidate_count: Int) -> Int { min(100, 8_000_000 / candidate_c
 // Climbs from every candidate line across at once, and from random choices of them. The seed is
 // fixed, so the same stock always gives the same chart.
 fn best_climb(fits: [Fit], budget: Budget) -> Layout {
+  claim result.is_within(budget)
+
   ends = candidates(fits.map(fit => fit.turned()))
   most = min(budget.across, ends.size - 1)
   var best = climb(fits, ends, budget), rng = random.new(1)
@@ -197,6 +219,8 @@ fn best_climb(fits: [Fit], budget: Budget) -> Layout {
 }
 
 fn search(fits: [Fit], budget: Budget) -> Layout {
+  claim result.is_within(budget)
+
   along_first = best_climb(fits, budget)
   across_first = best_climb(fits.map(fit => fit.turned()), budget.turned()).turned()
   if across_first.beats(along_first) { across_first } else { along_first }
@@ -210,15 +234,47 @@ fn best_layout(fits: [Fit], limits: Limits) -> Layout {
   if band_cost == 0 { fullest } else { search(fits, Budget { ..free, band_cost }) }
 }
 
+spec fn holds_step(span: Span, scale: Scale, line: Int) -> Bool {
+  span.low <= line * scale.step and (line + 1) * scale.step <= span.high
+}
+
+spec fn holds_a_step(span: Span, scale: Scale) -> Bool {
+  any line: Size { holds_step(span, scale, line) }
+}
+
 fn whole_steps(span: Span, scale: Scale) -> Steps? {
+  claim (result is not none) == holds_a_step(span, scale)
+
   low = span.low.ceil_div(scale.step)
   high = span.high / scale.step
+  prove if low < high { holds_step(span, scale, low) }
   if low < high { Steps { low, high } } else { none }
+}
+
+// The size is in stock, and fits all of some cell that's one step each way.
+spec fn can_be_charted(item: Item, row_scale: Scale, column_scale: Scale) -> Bool {
+  item.owned > 0
+    and holds_a_step(item.fit.row, row_scale)
+    and holds_a_step(item.fit.column, column_scale)
 }
 
 // Returns none if no size in stock fits even the smallest cell.
 pub fn plan(gear: Gear, system: System, limits: Limits) -> Chart? {
   claim if result is some(planned) { planned.items == gear.items }
+
+  // The chart keeps to --rows and --columns, and is in this system's units.
+  claim if result is some(planned) {
+    planned.rows.bands.size <= limits.rows and planned.columns.bands.size <= limits.columns
+  }
+
+  claim if result is some(planned) {
+    planned.rows.scale == gear.row.scale(system)
+      and planned.columns.scale == gear.column.scale(system)
+  }
+
+  claim (result is not none) == any item in gear.items {
+    can_be_charted(item, gear.row.scale(system), gear.column.scale(system))
+  }
 
   row_scale = gear.row.scale(system)
   column_scale = gear.column.scale(system)
