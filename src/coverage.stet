@@ -1,6 +1,6 @@
 // Finds the people whom the stock doesn't fit, and what a chart leaves out by being simple.
 import ./chart { Cell, Chart }
-import ./region { Person, Region, everyone, is_in }
+import ./region { Person, Region, everyone, is_in, times_in }
 import ./stock { Item }
 
 spec fn stock_fits(items: [Item], person: Person) -> Bool {
@@ -15,6 +15,7 @@ spec fn is_offered(chart: Chart?, person: Person) -> Bool {
 
 pub fn nothing_fits(items: [Item]) -> List<Region> {
   claim every person: Person { is_in(result, person) == not stock_fits(items, person) }
+  claim every person: Person { times_in(result, person) <= 1 }
 
   everyone.without(items.filter(item => item.is_in_stock()).map(item => item.fit))
 }
@@ -38,7 +39,10 @@ spec fn is_listed(losses: [Loss], person: Person) -> Bool {
   any loss in losses { loss.region.has(person) }
 }
 
-// Someone whom several sizes fit is listed under the first.
+spec fn times_listed(losses: [Loss], person: Person) -> Int {
+  losses.count(loss => loss.region.has(person))
+}
+
 pub fn lost(items: [Item], chart: Chart?) -> List<Loss> {
   claim every person: Person {
     is_listed(result, person) == (stock_fits(items, person) and not is_offered(chart, person))
@@ -47,6 +51,14 @@ pub fn lost(items: [Item], chart: Chart?) -> List<Loss> {
   claim every loss in result {
     loss.item < items.size and items[loss.item].owned > 0 and every person: Person {
       if loss.region.has(person) { items[loss.item].fit.has(person) }
+    }
+  }
+
+  // Someone whom several sizes fit is listed once, under the first.
+  claim every person: Person { times_listed(result, person) <= 1 }
+  claim every loss in result {
+    every person: Person {
+      if loss.region.has(person) { not stock_fits(items[..loss.item], person) }
     }
   }
 
@@ -59,6 +71,13 @@ pub fn lost(items: [Item], chart: Chart?) -> List<Loss> {
     invariant every person: Person {
       is_listed(losses, person)
         == (stock_fits(items[..at], person) and not is_offered(chart, person))
+    }
+
+    invariant every person: Person { times_listed(losses, person) <= 1 }
+    invariant every loss in losses {
+      loss.item < at and every person: Person {
+        if loss.region.has(person) { not stock_fits(items[..loss.item], person) }
+      }
     }
 
     if not item.is_in_stock() { continue }

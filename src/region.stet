@@ -56,12 +56,19 @@ pub spec fn is_in(regions: [Region], person: Person) -> Bool {
   any region in regions { region.has(person) }
 }
 
+// How many of the regions the person is in.
+pub spec fn times_in(regions: [Region], person: Person) -> Int {
+  regions.count(region => region.has(person))
+}
+
 // Cuts the hole out. What's above and below it keeps the full width, so each piece is as wide as it
 // can be.
 fn Region.around(self, hole: Region) -> List<Region> {
   claim every person: Person {
     is_in(result, person) == (@has(person) and not hole.has(person))
   }
+
+  claim every person: Person { times_in(result, person) <= 1 }
 
   if not @overlaps(hole) { return [self] }
   beside = Span { low: max(@row.low, hole.row.low), high: min(@row.high, hole.row.high) }
@@ -96,8 +103,14 @@ fn cut_out(pieces: [Region], hole: Region) -> List<Region> {
     is_in(result, person) == (is_in(pieces, person) and not hole.has(person))
   }
 
+  claim every person: Person { times_in(result, person) <= times_in(pieces, person) }
+
   var left = List<Region>()
-  for piece in pieces { left.append(piece.around(hole)) }
+  for at, piece in pieces {
+    invariant every person: Person { times_in(left, person) <= times_in(pieces[..at], person) }
+
+    left.append(piece.around(hole))
+  }
 
   left
 }
@@ -105,11 +118,13 @@ fn cut_out(pieces: [Region], hole: Region) -> List<Region> {
 // Joins each piece to the one that ends right above it, if they have the same columns.
 fn joined(pieces: [Region]) -> List<Region> {
   claim every person: Person { is_in(result, person) == is_in(pieces, person) }
+  claim every person: Person { times_in(result, person) == times_in(pieces, person) }
 
   sorted = pieces.sorted_by(piece => (piece.row.low, piece.column.low))
   var whole = List<Region>()
   for at, piece in sorted {
     invariant every person: Person { is_in(whole, person) == is_in(sorted[..at], person) }
+    invariant every person: Person { times_in(whole, person) == times_in(sorted[..at], person) }
 
     above = whole.find_last_where(
       each => each.column == piece.column and each.row.high + 1 == piece.row.low
@@ -129,6 +144,8 @@ pub fn Region.without(self, holes: [Region]) -> List<Region> {
   claim every person: Person {
     is_in(result, person) == (@has(person) and not is_in(holes, person))
   }
+
+  claim every person: Person { times_in(result, person) <= 1 }
 
   var pieces: List<Region> = [self]
   for hole in holes { pieces = cut_out(pieces, hole) }
