@@ -21,6 +21,10 @@ pub fn nothing_fits(items: [Item]) -> List<Region> {
 }
 
 pub fn all_cells(chart: Chart?) -> List<Cell> {
+  claim every cell: Cell {
+    result.has(cell) == (chart is some(shown) and any row in shown.cells { row.has(cell) })
+  }
+
   shown = chart else return []
   shown.cells.flat_map(row => row)
 }
@@ -108,28 +112,101 @@ pub fn partial_fallbacks(items: [Item], cell: Cell) -> List<Size> {
   found
 }
 
-// Returns the sizes in stock that no cell names.
+spec fn is_named(chart: Chart?, at: Int) -> Bool {
+  chart is some(shown) and any row in shown.cells {
+    any cell in row { cell.first == at or cell.fallback == at }
+  }
+}
+
+spec fn unnamed_stock(items: [Item], chart: Chart?, count: Int) -> [Item] {
+  range_list(0, min(count, items.size))
+    .filter(at => items[at].owned > 0 and not is_named(chart, at))
+    .map(at => items[at])
+}
+
+// Returns the sizes in stock that no cell names, in the file's order.
 pub fn left_off(items: [Item], chart: Chart?) -> List<Item> {
+  claim result == unnamed_stock(items, chart, items.size)
+
   var named = Set<Size>(), unnamed = List<Item>()
-  for cell in all_cells(chart) {
+  cells = all_cells(chart)
+  for done, cell in cells {
+    invariant every at: Size {
+      named.has(at) == any each in cells[..done] { each.first == at or each.fallback == at }
+    }
+
     named.extend([cell.first, cell.fallback].filter_map(at => at))
   }
 
+  prove every at: Size { named.has(at) == is_named(chart, at) }
   for at, item in items {
+    invariant unnamed == unnamed_stock(items, chart, at)
+
     if item.is_in_stock() and not named.has(at) { unnamed.push(item) }
   }
 
   unnamed
 }
 
+// How many different pairs of measurements are in the region.
+spec fn head_count(region: Region) -> Int {
+  claim result >= 1
+
+  (region.row.high + 1 - region.row.low) * (region.column.high + 1 - region.column.low)
+}
+
 fn area(region: Region) -> i128 {
+  claim result == head_count(region)
+
   i128(region.row.high - region.row.low + 1) * (region.column.high - region.column.low + 1)
 }
 
 // How much of what the stock fits is on the chart. It's rounded down, so it's only 100 if nobody is
 // lost. Returns none if there's no stock.
 pub fn percent_covered(chart: Chart?, losses: [Loss]) -> Int? {
+  spec on_chart = offered(chart).sum(region => head_count(region))
+  spec in_all = on_chart + losses.sum(loss => head_count(loss.region))
+  claim if result is some(percent) { percent * in_all <= 100 * on_chart < (percent + 1) * in_all }
+  claim (result is none) == (offered(chart).is_empty() and losses.is_empty())
+  claim if result is some(percent) {
+    0 <= percent <= 100 and (percent == 100) == losses.is_empty()
+  }
+
   covered = offered(chart).sum(region => area(region))
   whole = covered + losses.sum(loss => area(loss.region))
+  prove covered == on_chart and whole == in_all
+  prove (on_chart == 0) == offered(chart).is_empty() and on_chart >= 0
+  prove (in_all == on_chart) == losses.is_empty() and in_all >= on_chart
   if whole == 0 { none } else { Int(covered * 100 / whole) }
+}
+
+// The harm to rule out: the manager reads "100%" or "none in stock", and doesn't look at a list
+// that has someone on it. A chart that loses nobody does get its 100%.
+pub proof fn percent_hides_nobody(items: [Item], chart: Chart?) {
+  require if chart is some(shown) { shown.items == items }
+
+  spec percent = percent_covered(chart, lost(items, chart))
+  claim (percent is none) == every item in items { item.owned == 0 }
+  claim if percent is some(covered) {
+    (covered == 100) == every person: Person {
+      if stock_fits(items, person) { is_offered(chart, person) }
+    }
+  }
+
+  prove every item in items {
+    if item.owned > 0 { percent is not none }
+  } by {
+    prove if item.owned > 0 { stock_fits(items, item.fit.corner()) }
+  }
+
+  prove every loss in lost(items, chart) { is_listed(lost(items, chart), loss.region.corner()) }
+  prove every region in offered(chart) { is_in(offered(chart), region.corner()) }
+  prove every person: Person {
+    if is_offered(chart, person) {
+      any item in items { item.owned > 0 }
+    }
+  }
+
+  prove if lost(items, chart).size > 0 { items[lost(items, chart)[0].item].owned > 0 }
+  prove if offered(chart).size > 0 { is_offered(chart, offered(chart)[0].corner()) }
 }

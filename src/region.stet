@@ -24,6 +24,9 @@ pub spec fn Region.has(self, person: Person) -> Bool {
   @row.has(person.row) and @column.has(person.column)
 }
 
+// Someone who's in the region, since none is empty.
+pub spec fn Region.corner(self) -> Person { Person { row: @row.low, column: @column.low } }
+
 pub fn Span.covers(self, other: Span) -> Bool { @low <= other.low and other.high <= @high }
 
 pub fn Span.overlaps(self, other: Span) -> Bool { @low <= other.high and other.low <= @high }
