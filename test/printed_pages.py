@@ -1,160 +1,196 @@
 #!/usr/bin/env python3
-"""Runs $PROGRAM, reads its pages back as a person would, and checks the rules in NOTES.md.
+"""Reads $PROGRAM's pages back, and checks the rules in NOTES.md against the stock file.
 
-This shares nothing with the program. It converts units with exact fractions, and tries people who
-are on, just under and just over every number in the stock file and on the chart.
+It tries people who are on, just under and just over every number in the file and on the pages.
 """
-import csv
-import html
-import os
 import random
 import re
-import subprocess
-from collections import namedtuple
-from fractions import Fraction
 from pathlib import Path
 
-INCH, POUND = Fraction("2.54"), Fraction("0.45359237")
-UNITS = {"cm": 1, "kg": 1, "in": INCH, "lb": POUND}
-HAIR = Fraction(1, 10**6)
-FAR = 10**5
-FIXED = ["gear", "maker", "model", "size", "owned"]
-
-Item = namedtuple("Item", "owned row column")
+from pages import FIXED, SYSTEMS, Span, body_rows, read_chart, read_stock, run, sheets, text
 
 
-class Span:
-    """A range in words, such as "170 to under 175 cm". `slack` is how far a ≈ may be rounded."""
-
-    def __init__(self, words):
-        self.low, self.high, self.has_low, self.has_high = 0, FAR, True, True
-        self.low_slack = self.high_slack = 0
-        if words == "any":
-            return
-        unit = INCH if "'" in words else UNITS[re.search("cm|kg|in|lb", words)[0]]
-        ends = re.findall(r"(over|under|up to|exactly)? ?(≈?)(?:(\d+)')?([\d.]+)", words)
-        for at, (word, rounded, feet, number) in enumerate(ends):
-            value = (int(feet or 0) * 12 + Fraction(number)) * unit
-            slack = Fraction(unit, 10) if rounded else 0
-            if at == 1 or word in ("under", "up to", "exactly"):
-                self.high, self.has_high, self.high_slack = value, word != "under", slack
-            if at == 0 and word not in ("under", "up to"):
-                self.low, self.has_low, self.low_slack = value, word != "over", slack
-
-    def has(self, x):
-        is_on_an_end = x == self.low and self.has_low or x == self.high and self.has_high
-        return self.low < x < self.high or is_on_an_end
-
-    def surely_has(self, x):
-        return self.has(x) and self.low + self.low_slack <= x <= self.high - self.high_slack
-
-    def covers(self, other):
-        return self.low <= other.low and other.high <= self.high
-
-
-def text(markup):
-    return html.unescape(re.sub("<.*?>", "", markup))
-
-
-def sheets(name):
-    return Path("out", name + ".html").read_text(encoding="utf-8").split("<section>")[1:]
-
-
-def body_rows(markup):
-    rows = re.findall("^<tr>(.*)</tr>", markup, re.M)
-    return [re.findall("<t[hd].*?>(.*?)</t[hd]>", row) for row in rows]
-
-
-def read_stock(path):
-    stock = {}
-    for line in csv.DictReader(Path(path).read_text().splitlines()):
-        row, column = [Span(cell) for name, cell in line.items() if cell and name not in FIXED]
-        items = stock.setdefault(line["gear"], {})
-        if int(line["owned"]) > 0:
-            items["{maker} {model} {size}".format(**line)] = Item(int(line["owned"]), row, column)
-    return stock
-
-
-def read_chart(sheet):
-    columns = [Span(text(words)) for words in re.findall("<th scope='col'>(.*?)</th>", sheet)]
-    rows, cells = [], {}
-    for heading, *boxes in body_rows(sheet):
-        rows.append(Span(text(heading)))
-        for column, box in zip(columns, boxes, strict=True):
-            names = re.findall("<div.*?>(?:or )?(.*?)</div>", box)
-            cells[rows[-1], column] = [text(name) for name in names]
-    return rows, columns, cells
-
-
-def check_bands(bands, limit):
+def check_bands(bands, scale, limit):
     assert len(bands) <= limit
     assert not any(band.low_slack or band.high_slack for band in bands), "a rounded heading"
+    assert all(band.low % scale.step == 0 for band in bands), "a line that's not on a step"
+    assert not bands or bands[-1].high % scale.step == 0, "the last band leaves out its end"
     for before, after in zip(bands, bands[1:]):
-        assert before.high == after.low and before.has_high != after.has_low, "a gap or an overlap"
+        assert before.high + 1 == after.low, "a gap or an overlap"
 
 
-def check_cells(items, cells):
-    for (row, column), names in cells.items():
-        suitable = [n for n, item in items.items() if item.row.covers(row) and item.column.covers(column)]
+def holds_a_step(span, scale):
+    return span.high // scale.step * scale.step - scale.step >= span.low
+
+
+def check_chart(gear, system, chart, row_limit, column_limit):
+    row_scale, column_scale = gear.row.scale(system), gear.column.scale(system)
+    check_bands(chart.rows, row_scale, row_limit)
+    check_bands(chart.columns, column_scale, column_limit)
+    assert any(chart.cells.values()) == any(
+        holds_a_step(item.row, row_scale) and holds_a_step(item.column, column_scale)
+        for item in gear.in_stock()
+    )
+    for (row, column), names in chart.cells.items():
+        suitable = {
+            item.name: item.owned
+            for item in gear.in_stock()
+            if item.row.covers(row) and item.column.covers(column)
+        }
         assert len(set(names)) == len(names) and set(names) <= set(suitable), names
-        most_owned = sorted((items[name].owned for name in suitable), reverse=True)[:2]
-        assert [items[name].owned for name in names] == most_owned, names
+        assert [suitable[name] for name in names] == sorted(suitable.values())[::-1][:2], names
 
 
 def samples(spans):
-    ends = {end for span in spans for end in (span.low, span.high)} | {100}
-    return {end + nudge for end in ends for nudge in (-HAIR, 0, HAIR) if end + nudge >= 0}
+    """Returns measurements to try, each with how many it stands for: all those up to the next."""
+    ends = {end for span in spans for end in (span.low, span.high)} | {0}
+    ends |= {end for s in spans for end in (s.low + s.low_slack, s.high - s.high_slack)}
+    tried = sorted({end + nudge for end in ends for nudge in (-1, 0, 1)} - {-1})
+    return [(x, after - x) for x, after in zip(tried, tried[1:])]
 
 
-def check_people(items, rows, columns, cells, lost, unfitted):
-    ys = samples(columns + [item.column for item in items.values()])
-    for x in samples(rows + [item.row for item in items.values()]):
-        sizes = {name: item.column for name, item in items.items() if item.row.has(x)}
-        filled = [column for (row, column), names in cells.items() if names and row.has(x)]
-        lost_here = [line for line in lost if line[0].has(x)]
-        unfitted_here = [line for line in unfitted if line[0].has(x)]
-        for y in ys:
-            fitting = [name for name, column in sizes.items() if column.has(y)]
-            is_lost = fitting and not any(column.has(y) for column in filled)
-            if is_lost:
-                assert any(column.has(y) and name in fitting for _, column, name in lost_here), (x, y)
-            for row, column, name in lost_here:
-                if row.surely_has(x) and column.surely_has(y):
-                    assert is_lost and name in fitting, (x, y)
-            if fitting:
-                assert not any(r.surely_has(x) and c.surely_has(y) for r, c in unfitted_here), (x, y)
-            else:
-                assert any(column.has(y) for _, column in unfitted_here), (x, y)
+def people(*lists):
+    """Yields each person to try, how many they stand for, and where they are in each list.
+
+    A list has regions. Where they are is the positions that may have them, and that surely do.
+    """
+    def along(side):
+        for x, count in samples([region[side] for regions in lists for region in regions]):
+            yield x, count, [
+                {at for at, region in enumerate(regions) if test(region[side], x)}
+                for regions in lists
+                for test in (Span.has, Span.surely_has)
+            ]
+
+    across = list(along(1))
+    for x, down_count, down in along(0):
+        for y, across_count, sets in across:
+            yield (x, y), down_count * across_count, [a & b for a, b in zip(down, sets)]
 
 
-def check_tags(items, sheet):
-    tags = sheet.split('<div class="tag">')[1:]
-    for tag, (name, item) in zip(tags, items.items(), strict=True):
-        assert text(tag).split("\n")[1] == name and f" {item.owned} owned" in tag
-        printed = [Span(text(words)) for words in re.findall("<td>(.*?)</td>", tag)]
-        for span, fit in zip(printed, [item.row, item.row, item.column, item.column], strict=True):
-            assert fit.covers(span) and span.low - fit.low < 0.254 and fit.high - span.high < 0.254
+def check_nothing_fits(gear, system, sheet):
+    listing, not_owned = sheet.split("<h2>")
+    at = 2 * SYSTEMS.index(system)
+    lines = [
+        (gear.row.read(system, line[at]), gear.column.read(system, line[at + 1]))
+        for line in body_rows(listing)
+    ]
+    fits = [(item.row, item.column) for item in gear.in_stock()]
+    for person, _, (fitting, _, listed, surely_listed) in people(fits, lines):
+        assert not surely_listed if fitting else listed and len(surely_listed) <= 1, person
+    check_sizes(not_owned, [item for item in gear.items if item.owned == 0])
+
+
+def check_sizes(listing, items):
+    printed = [(text(name), int(owned)) for name, owned in body_rows(listing)]
+    assert printed == [(item.name, item.owned) for item in items], printed
+
+
+def read_lines(gear, system, listing):
+    return [
+        (gear.row.read(system, row), gear.column.read(system, column), text(names))
+        for row, column, names in body_rows(listing)
+    ]
+
+
+def check_lost_people(gear, chart, lines):
+    """Returns the percentage that the chart covers, or None if nothing is in stock."""
+    items = gear.in_stock()
+    fits = [(item.row, item.column) for item in items]
+    filled = [box for box, names in chart.cells.items() if names]
+    on_chart = fitted = 0
+    for person, count, (fitting, _, offered, _, listed, surely_listed) in people(fits, filled, lines):
+        if fitting and not offered:
+            first = items[min(fitting)].name
+            assert any(lines[at][2] == first for at in listed), person
+            assert [lines[at][2] for at in surely_listed] in ([], [first]), person
+        else:
+            assert not surely_listed, person
+        on_chart += count * bool(offered)
+        fitted += count * bool(fitting)
+    return 100 * on_chart // fitted if items else None
+
+
+def check_lost_fallbacks(gear, chart, lines):
+    expected = []
+    for (row, column), names in chart.cells.items():
+        others = [
+            item.name
+            for item in gear.in_stock()
+            if item.name not in names and item.row.overlaps(row) and item.column.overlaps(column)
+        ]
+        if len(names) == 1 and others:
+            expected.append((row, column, "; ".join(others)))
+    assert lines == expected, lines
+
+
+def check_lost_coverage(gear, system, chart, sheet, summary):
+    overview, lost, fallbacks, left_off = sheet.split("<h2>")
+    percent = check_lost_people(gear, chart, read_lines(gear, system, lost))
+    check_lost_fallbacks(gear, chart, read_lines(gear, system, fallbacks))
+    named = {name for names in chart.cells.values() for name in names}
+    check_sizes(left_off, [item for item in gear.in_stock() if item.name not in named])
+
+    if percent is None:
+        assert "<p>Nothing is in stock.</p>" in overview
+        words = "none in stock"
+    else:
+        assert f"<p>The chart covers {percent}% of " in overview, percent
+        assert (percent == 100) == (not body_rows(lost))
+        size = f"{counted(chart.rows, 'row')} by {counted(chart.columns, 'column')}"
+        words = f"{size}, covering {percent}% of what the stock fits"
+        if not chart.cells:
+            words = "every size's range is too narrow to chart"
+    assert summary == f"{gear.name}, {system}: {words}", summary
+
+
+def counted(bands, noun):
+    return f"{len(bands)} {noun}" + "s" * (len(bands) != 1)
+
+
+def check_tags(gear, sheet):
+    for tag, item in zip(sheet.split('<div class="tag">')[1:], gear.in_stock(), strict=True):
+        assert text(tag).split("\n")[1] == item.name
+        assert f"{gear.name} · {item.owned} owned" in text(tag)
+        lines = re.findall("<tr><th>(.*?)</th><td>(.*?)</td><td>(.*?)</td></tr>", tag)
+        measured = [(gear.row, item.row), (gear.column, item.column)]
+        for (name, *ranges), (measurement, fit) in zip(lines, measured, strict=True):
+            assert text(name) == measurement.name
+            for system, words in zip(SYSTEMS, ranges):
+                tenth = measurement.scale(system).tenth
+                low, high = fit.low + -fit.low % tenth, fit.high - fit.high % tenth
+                printed = None if words == "Ask" else measurement.read(system, words)
+                assert printed == (Span(low, high) if low <= high else None), words
+
+
+def titled(name, titles):
+    """Returns a page's sheets, which have to have these titles."""
+    found = sheets(name)
+    assert [text(re.search("<h1>.*</h1>", sheet)[0]) for sheet in found] == titles
+    return found
 
 
 def check(path, row_limit=8, column_limit=7, min_gain=2):
-    options = [f"--rows={row_limit}", f"--columns={column_limit}", f"--min-gain={min_gain}"]
-    subprocess.run([os.environ["PROGRAM"], path, "out", *options], check=True, stdout=subprocess.PIPE)
+    summary = run(path, row_limit, column_limit, min_gain)
     stock = read_stock(path)
-    for at, items in enumerate(stock.values()):
-        check_tags(items, sheets("rack-tags")[at])
-        for half, system in enumerate(["metric", "customary"]):
-            rows, columns, cells = read_chart(sheets("charts-" + system)[at])
-            assert bool(cells) == bool(items)
-            check_bands(rows, row_limit)
-            check_bands(columns, column_limit)
-            check_cells(items, cells)
-            report = sheets("lost-coverage")[half * len(stock) + at].split("<h2>")[1]
-            lost = [(Span(text(r)), Span(text(c)), text(name)) for r, c, name in body_rows(report)]
-            unfitted = [
-                [Span(text(words)) for words in line[2 * half : 2 * half + 2]]
-                for line in body_rows(sheets("nothing-fits")[at].split("<h2>")[0])
-            ]
-            check_people(items, rows, columns, cells, lost, unfitted)
+    titles = {"metric": "Metric", "customary": "US customary"}
+    pairs = [(gear, system) for system in SYSTEMS for gear in stock]
+    tags = titled("rack-tags", [f"{gear.name} Rack tags" for gear in stock])
+    unfitted = titled("nothing-fits", [f"{gear.name} People nothing fits" for gear in stock])
+    lost = titled("lost-coverage", [f"{g.name} Lost coverage, {titles[s]} chart" for g, s in pairs])
+    walls = [
+        sheet
+        for system in SYSTEMS
+        for sheet in titled("charts-" + system, [f"{gear.name} {titles[system]}" for gear in stock])
+    ]
+    for gear, sheet in zip(stock, tags):
+        check_tags(gear, sheet)
+    for at, (gear, system) in enumerate(pairs):
+        chart = read_chart(gear, system, walls[at])
+        assert not chart.cells or f"{gear.column.name} →{gear.row.name} ↓" in text(walls[at])
+        check_chart(gear, system, chart, row_limit, column_limit)
+        check_lost_coverage(gear, system, chart, lost[at], summary[at])
+        check_nothing_fits(gear, system, unfitted[at % len(stock)])
 
 
 def random_range(rng, choices):
