@@ -3,8 +3,10 @@
 
 It tries people who are on, just under and just over every number in the file and on the pages.
 """
+import csv
 import random
 import re
+from decimal import Decimal
 from pathlib import Path
 
 from pages import FIXED, SYSTEMS, Span, body_rows, read_chart, read_stock, run, sheets, text
@@ -208,9 +210,65 @@ def write_random_stock(path, rng):
     Path(path).write_text("\n".join(lines))
 
 
+# Where a range may begin, in each unit that a maker may use.
+LENGTHS = [
+    ("mm", 1400, 1900),
+    ("cm", 140, 190),
+    ("m", "1.4", "1.9"),
+    ("in", 55, 75),
+    ("ft", "4.5", "6.5"),
+    ("feet and inches", 55, 75),
+]
+WEIGHTS = [("kg", 40, 90), ("lb", 90, 200)]
+MEASUREMENTS = {
+    "Height": LENGTHS,
+    "Weight": WEIGHTS,
+    "Chest": LENGTHS,
+    "Load & <pack>": WEIGHTS,
+    "Seated height": LENGTHS,
+}
+
+
+def mixed_range(rng, units, is_sliver):
+    """Most ends are on a coarse grid, so that sizes often touch. The rest have three decimals."""
+    unit, least, most = rng.choice(units)
+    grain = (Decimal(most) - Decimal(least)) / 10
+    low = Decimal(least) + grain * rng.randint(0, 10)
+    if rng.random() < 0.3:
+        low += grain * rng.randint(0, 999) / 1000
+    low = round(low, 3)
+    high = low + (Decimal(rng.randint(1, 9)) / 1000 if is_sliver else grain * rng.randint(1, 4))
+    if not is_sliver and rng.random() < 0.05:
+        low = Decimal(0)
+    if unit == "feet and inches":
+        form = rng.choice(["{}'{}\"-{}'{}\"", "{} ft {} in to {} ft {} in"])
+        return form.format(*divmod(low, 12), *divmod(high, 12))
+    return rng.choice([f"{low}-{high} {unit}", f"{low} {unit} to {high} {unit}"])
+
+
+def write_mixed_stock(path, rng):
+    """Several kinds of gear with their rows shuffled. Some have nothing owned, or only slivers."""
+    lines = []
+    for gear in ["Suits", "Packs & <Bags>", "Snowshoes"][: rng.randint(2, 3)]:
+        measured = rng.sample(list(MEASUREMENTS), 2)
+        most_owned, sliver_share = rng.choice([(0, 0), (3, 1)] + 3 * [(3, 0.1), (12, 0)])
+        for size in range(rng.choice([1, 3, 10, 30])):
+            line = dict(gear=gear, maker=f"Maker {size % 5}", model="Wave, II", size=size)
+            line["owned"] = rng.randint(0, most_owned)
+            for name in measured:
+                line[name] = mixed_range(rng, MEASUREMENTS[name], rng.random() < sliver_share)
+            lines.append(line)
+    rng.shuffle(lines)
+    with open(path, "w", newline="") as file:
+        writer = csv.DictWriter(file, FIXED + rng.sample(list(MEASUREMENTS), len(MEASUREMENTS)))
+        writer.writeheader()
+        writer.writerows(lines)
+
+
 check(Path(__file__).resolve().parent.parent / "example" / "stock.csv")
-for seed in range(40):
-    print("seed", seed)
-    rng = random.Random(seed)
-    write_random_stock("stock.csv", rng)
-    check("stock.csv", rng.randint(1, 9), rng.randint(1, 9), rng.choice([0, 2, 20]))
+for write_stock in (write_random_stock, write_mixed_stock):
+    for seed in range(40):
+        print(write_stock.__name__, "seed", seed)
+        rng = random.Random(seed)
+        write_stock("stock.csv", rng)
+        check("stock.csv", rng.randint(1, 9), rng.randint(1, 9), rng.choice([0, 2, 20]))
