@@ -54,8 +54,21 @@ fn Row.ranges(self) -> List<(Measurement, Span)> {
   ranges
 }
 
+// No two sizes have one name, so a fallback that's another entry is another size on the rack.
+spec fn has_distinct_names(gear: Gear) -> Bool {
+  every later in 0..gear.items.size {
+    every earlier in 0..later { key_of(gear.items[earlier]) != key_of(gear.items[later]) }
+  }
+}
+
+fn key_of(item: Item) -> Text { unicode.name_key(item.name()) }
+
 // The stock that's been read so far. Its maps are keyed by `unicode.name_key`.
-data Stock { gear: Map<Text, Gear> = Map(), item_lines: Map<(Text, Text), Int> = Map() }
+type Stock { gear: Map<Text, Gear> = Map(), item_lines: Map<(Text, Text), Int> = Map() }
+  claim every _, gear in @gear { has_distinct_names(gear) }
+  claim every key, gear in @gear {
+    every item in gear.items { @item_lines.has((key, key_of(item))) }
+  }
 
 fn described(measurement: Measurement) -> Text {
   "{measurement.name} (a {measurement.dimension.name})"
@@ -74,7 +87,7 @@ fn Stock.add(edit self, row: Row) {
     fit: Region { row: row_span, column: column_span },
   }
 
-  key = (unicode.name_key(name), unicode.name_key(item.name()))
+  key = (unicode.name_key(name), key_of(item))
   if @item_lines.get(key) is some(line) {
     fail row.mistake("{item.name()} is already on line {line}")
   }
@@ -127,6 +140,10 @@ fn only_mistake(line: Int, message: Str) -> Mistakes {
 
 // Returns each kind of gear, and each of its sizes, in the file's order.
 pub fn parse(text: Str) -> List<Gear> {
+  claim if succeeds {
+    every gear in result { has_distinct_names(gear) }
+  }
+
   rows = filled_rows(text) catch e { fail only_mistake(e.line, "{e.kind.message()}") }
   (header_line, header) = rows.first() else fail only_mistake(1, "the file is empty")
   check_header(header_line, header)
