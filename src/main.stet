@@ -48,6 +48,14 @@ fn save(folder: Path, files: [File]) {
 }
 
 fn main() -> u8 {
+  // A run that's refused saves nothing, and one that couldn't save a page says so.
+  claim if result == exit_bad_stock or result == exit_cannot_start { io.save never called }
+  claim if io.save failed _ { result == exit_cannot_save }
+
+  // Pages are saved only after the check that none is the stock file. Nothing is moved or removed.
+  claim before io.save(_, _) { would_replace returned false }
+  claim never uses files except [files.read, io.make_folders, io.lock, io.save]
+
   options = cli.read<Options>("fitting-charts") catch e { return cli.report(e) }
   name = options.stock.text()
   bytes = io.read(options.stock.path()) catch e {

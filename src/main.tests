@@ -10,6 +10,10 @@ const two_suits = header
 const saved = "Saved in out: charts-metric.html, charts-customary.html, rack-tags.html, "
   + "nothing-fits.html, lost-coverage.html\n"
 
+const page_names: List<Text> = [
+  "charts-metric", "charts-customary", "rack-tags", "nothing-fits", "lost-coverage",
+]
+
 fn with_tool(scene: fn()) {
   scenarios.run(main, autostart: false, files: [("stock.csv", two_suits)], scene)
 }
@@ -84,10 +88,10 @@ test "a wrong command line exits with 2" with scenarios {
 
 test "the stock file is never overwritten" with scenarios {
   with_tool(() => {
-    write_file("charts-metric.html", two_suits)
-    expect run_command("charts-metric.html .")
-      == failure(2, "charts-metric.html: one of the pages would replace this file")
-    expect read_file("charts-metric.html") == two_suits
+    name = "{page_names[each(0..5)]}.html"
+    write_file(name, two_suits)
+    expect run_command("{name} .") == failure(2, "{name}: one of the pages would replace this file")
+    expect read_file(name) == two_suits
   })
 }
 
@@ -97,6 +101,24 @@ test "a folder that can't be written exits with 3" with scenarios {
     result = run_command("stock.csv out")
     expect result.exit_code == 3 and result.stdout == ""
     expect result.stderr.starts_with("fitting-charts: not every page was saved: out")
+  })
+}
+
+test "if the disk fails, each page is old or new, and the exit code says so" with scenarios {
+  with_tool(() => {
+    _ = run_command("stock.csv out")
+    wanted = page_names.map(name => page_text(name))
+    _ = run_command("stock.csv out --rows 1")
+    before = page_names.map(name => page_text(name))
+    write_file("out/notes.txt", "mine")
+
+    // A run makes some 30 changes to the disk, and each fails in turn.
+    scenarios.main_host().edit_disk(disk => { disk.failing_changes = [each(0..40)] })
+    exit_code = run_command("stock.csv out").exit_code
+    after = page_names.map(name => page_text(name))
+    expect exit_code == 3 or (exit_code == 0 and after == wanted)
+    for at, text in after { expect text == before[at] or text == wanted[at] }
+    expect read_file("out/notes.txt") == "mine"
   })
 }
 
