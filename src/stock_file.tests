@@ -69,6 +69,29 @@ test "every bad row is reported, with its line" {
   ]
 }
 
+test "a number that's likely a slip is refused, with the reason" {
+  (typed, slip, reason) = each(
+    ("170-178 cm", "170-1780 cm", "Height is 170-1780 cm: that's more than 10 m"),
+    (
+      "170-178 cm",
+      "60 kg-178 cm",
+      "Height is 60 kg-178 cm: one end is a length and the other is a weight",
+    ),
+    (
+      "68-77 kg",
+      "68-77.0001 kg",
+      "Weight is 68-77.0001 kg: can't read 77.0001: write it like 67.5, with up to three decimals",
+    ),
+    (
+      ",6,",
+      ",99999999999999999,",
+      "owned is 99999999999999999, but has to be a whole number, 0 or more",
+    ),
+  )
+
+  expect mistakes(header + suit.replace(typed, slip)) == ["2: {reason}"]
+}
+
 test "a file without usable headings or rows is refused" {
   expect mistakes("") == ["1: the file is empty"]
   expect mistakes(header) == ["1: there are no sizes under the headings"]
