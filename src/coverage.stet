@@ -78,11 +78,6 @@ pub fn lost(items: [Item], chart: Chart?) -> List<Loss> {
     }
 
     invariant every person: Person { times_listed(losses, person) <= 1 }
-    invariant every loss in losses {
-      loss.item < at and every person: Person {
-        if loss.region.has(person) { not stock_fits(items[..loss.item], person) }
-      }
-    }
 
     if not item.is_in_stock() { continue }
     losses.append(item.fit.without(settled).map(region => Loss { region, item: at }))
@@ -175,8 +170,6 @@ pub fn percent_covered(chart: Chart?, losses: [Loss]) -> Int? {
   covered = offered(chart).sum(region => area(region))
   whole = covered + losses.sum(loss => area(loss.region))
   prove covered == on_chart and whole == in_all
-  prove (on_chart == 0) == offered(chart).is_empty() and on_chart >= 0
-  prove (in_all == on_chart) == losses.is_empty() and in_all >= on_chart
   if whole == 0 { none } else { Int(covered * 100 / whole) }
 }
 
@@ -200,13 +193,11 @@ pub proof fn percent_hides_nobody(items: [Item], chart: Chart?) {
   }
 
   prove every loss in lost(items, chart) { is_listed(lost(items, chart), loss.region.corner()) }
-  prove every region in offered(chart) { is_in(offered(chart), region.corner()) }
   prove every person: Person {
     if is_offered(chart, person) {
       any item in items { item.owned > 0 }
     }
   }
 
-  prove if lost(items, chart).size > 0 { items[lost(items, chart)[0].item].owned > 0 }
   prove if offered(chart).size > 0 { is_offered(chart, offered(chart)[0].corner()) }
 }

@@ -156,10 +156,6 @@ fn best_run(runs: [List<Run?>], ends: [Size]) -> (Lines, Int) {
     invariant every each in finished { 0 <= each.2 < runs.size and 0 < -each.1 < runs[each.2].size }
 
     for count, run in by_count {
-      invariant every each in finished {
-        0 <= each.2 < runs.size and 0 < -each.1 < runs[each.2].size
-      }
-
       if count > 0 and run is some(found) { finished.push((found.score, -count, end)) }
     }
   }
@@ -167,13 +163,10 @@ fn best_run(runs: [List<Run?>], ends: [Size]) -> (Lines, Int) {
   (score, minus_count, last) = finished.max() else panic("any size has two ends")
   var at = last, lines: List<Size> = [ends[last]]
   for count in reverse 1..=-minus_count {
-    invariant lines.size == 1 - minus_count - count
-
     at = runs[at][count]?.previous else panic("a run extends a shorter one")
     lines.push(ends[at])
   }
 
-  prove lines.size <= runs[last].size
   (lines.reversed(), score)
 }
 

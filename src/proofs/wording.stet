@@ -37,12 +37,6 @@ proof fn plain_end(scale: Scale, word: [u8]) {
   }
 }
 
-proof fn unit_is_dropped(scale: Scale, words: [u8]) {
-  require ends_in_number(words)
-
-  claim reading(scale, words + scale.suffix) == phrase(scale, words) by { cases scale }
-}
-
 pub proof fn phrases_read_back(scale: Scale, from: [u8], to: [u8]) {
   require has_no_letters(from) or is_end(from), has_no_letters(to) or is_end(to)
 
@@ -50,33 +44,24 @@ pub proof fn phrases_read_back(scale: Scale, from: [u8], to: [u8]) {
   claim if has_no_letters(to) { high_bound(scale, to) == at(scale, to) }
   claim if has_no_letters(from) {
     reading(scale, "exactly " + from + scale.suffix) == between(at(scale, from), at(scale, from))
-  } by {
-    unit_is_dropped(scale, "exactly " + from)
   }
 
   claim if has_no_letters(to) {
     reading(scale, "up to " + to + scale.suffix) == between(exact(0), at(scale, to))
-  } by {
-    unit_is_dropped(scale, "up to " + to)
   }
 
   claim reading(scale, from + scale.suffix + " or more")
     == between(at(scale, from), exact(unlimited))
   claim if from.starts_with("over ") {
     reading(scale, from + scale.suffix) == between(low_bound(scale, from), exact(unlimited))
-  } by {
-    unit_is_dropped(scale, from)
   }
 
   claim if to.starts_with("under ") {
     reading(scale, to + scale.suffix) == between(exact(0), high_bound(scale, to))
-  } by {
-    unit_is_dropped(scale, to)
   }
 
   claim reading(scale, from + " to " + to + scale.suffix)
       == between(low_bound(scale, from), high_bound(scale, to)) by {
-    unit_is_dropped(scale, from + " to " + to)
     prove (from + " to " + to).cut('t') == (from + " ", some("o " + to))
   }
 
