@@ -27,8 +27,9 @@
   between two of those, as 5'11" does in centimeters, neither fits the thin band there.
 - Someone exactly on a line is in the band that begins there. The last band includes both its ends.
 - The two systems' charts are chosen separately, so they may offer one person different sizes.
-- Lines are chosen for the best score. A filled cell scores its area, and up to as much again for
-  how well its two sizes are stocked. `--min-gain` is a percentage of that score.
+- Lines are chosen for the best score. A filled cell scores its area. Each of its two sizes adds up
+  to half as much again, in proportion to how many are owned beside that gear's best-stocked size.
+  `--min-gain` is a percentage of that score.
 - The same stock and options always give the same pages.
 - A measurement whose name contains "height" is printed in feet and inches, and other lengths in inches.
 - Lists round outward to a tenth of a unit, and tags round inward. A tag says Ask for a range that's

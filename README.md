@@ -47,25 +47,55 @@ that the sizes meet.
 
 ## What's proved, and what's tested
 
-Proved for every stock and every person, from the ranges as they were read:
+The proofs begin once a range has been split into its numbers and units. They end at the words for
+each range, and at the lists that go on the pages. They cover every stock and every person.
 
-- A size in a box fits everyone in that box, and the shop owns at least one.
-- A box is empty only if no size in stock fits all of it. The fallback is another entry in the stock,
-  and is missing only if no other fits all of the box. The two are the most owned of those that fit.
-- A chart's rows have no gaps or overlaps, and nor do its columns.
-- The lost people are exactly those whom the stock fits and the chart offers nothing, and the size
-  found for each fits them. A box with no fallback is matched with every other size in stock that
-  fits part of it.
-- The people nothing fits are exactly those whom no size in stock fits.
-- Rounding a range for a rack tag never widens it.
+Units and words:
+
+- A maker's numbers are converted exactly, by the units' definitions. A unit is the same size when
+  it's printed as when it's read, and a chart is in its own system's units.
+- A heading's words name just the people in its band, including "under", "up to", and feet and inches.
+  src/wording.stet says how the words are read.
+- A range on a list names just its people too, except that an end marked ≈ is rounded outward by
+  less than a tenth of a unit.
+- A rack tag's words name nobody outside the maker's range, and give up less than a tenth at each end.
+
+Charts:
+
+- A size in a box fits everyone whom the box's two headings name, and the shop owns at least one.
+- A box is empty only if no size in stock fits all of it. The fallback is another size, and is missing
+  only if no other fits all of the box. The two are the most owned of those that fit.
+- A stock file is never accepted with one size twice for a kind of gear.
+- Everyone between a chart's edges is named by exactly one row's heading, and one column's.
+- A chart keeps to `--rows` and `--columns`. There is one if any size in stock fits the smallest box.
+
+The manager's lists:
+
+- The lost people are exactly those whom the stock fits and the chart offers nothing. Each is listed
+  once, under the first size in stock that fits them.
+- A box with no fallback is matched with just the other sizes in stock that fit part of it.
+- The sizes that aren't on a chart are exactly those in stock that no box names.
+- A chart's percentage is the area of its filled boxes, out of that and the lost area, rounded down.
+  It's 100 exactly when nobody is lost.
+- The people nothing fits are exactly those whom no size in stock fits, each listed once.
+
+Saving:
+
+- A run that exits with 1 or 2 saves no page, and one that fails to save a page exits with 3.
+
+Checked as the program runs: the lines that the search proposes are in rising order.
 
 Only tested:
 
-- Reading the stock file, including the conversion factors and refusing a size that's entered twice.
-- Putting all of the above into words and pages. test/printed_pages.py reads the pages back, and checks
-  them against the stock file in exact fractions.
-- Where the lines go, and that they keep to the options. The search matches trying every layout on
-  the small stocks in the tests, but may miss the best one on others. That can only cost coverage.
-- The percentages, the drawing, and the list of sizes that aren't on a chart.
+- Splitting the stock file into sizes, numbers and units, and which spellings mean which unit.
+- Putting the words, names and lists in their places on the pages. test/printed_pages.py reads back
+  every chart, tag, list and percentage, and checks them against the stock file in exact numbers. Its
+  stocks have up to three kinds of gear and 30 sizes of each, in every unit.
+- Where the lines go, and `--min-gain`. The search may miss the best layout, which can only cost
+  coverage or clutter. It matches trying every layout on small stocks, and test/real_shops.py checks
+  that it finds the best for 30 shops with five makers and 25 sizes each. slow/best_scores.py works
+  out those best scores exactly, in a minute or so.
+- The choice between sizes that are equally well stocked, and the drawing.
+- That the stock file is never replaced, and that a failing disk leaves each page old or new.
 
 How the pages look in a browser or on paper hasn't been checked.

@@ -1,5 +1,5 @@
 #!/usr/bin/env python3
-"""Works out test/best_scores.json again, which takes minutes. `git diff` shows any change.
+"""Works out test/best_scores.json again, which takes a minute or so. `git diff` shows any change.
 
 Run it after changing the shops in test/shops.py, or how a chart is scored.
 """
