@@ -69,6 +69,10 @@ test "a range that could be misread is refused" {
   expect parse_range("1-1000.001 kg") fails :too_large(:weight)
 }
 
+test "six feet and half an inch isn't taken for six feet five" {
+  expect parse_range(each(`5'10"-6'.5"`, "5 ft 10 in to 6ft.5in")) fails _
+}
+
 table Piece | text: Str {
   zero      | "0"
   seven     | "7"
