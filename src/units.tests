@@ -73,6 +73,37 @@ test "six feet and half an inch isn't taken for six feet five" {
   expect parse_range(each(`5'10"-6'.5"`, "5 ft 10 in to 6ft.5in")) fails _
 }
 
+// Ways to write a number, and the thousandths that the writer means.
+const numerals: List<(Text, Int)> = [
+  ("0", 0),
+  ("5", 5_000),
+  ("5.", 5_000),
+  ("05", 5_000),
+  (".5", 500),
+  ("0.5", 500),
+  (".125", 125),
+  ("11.50", 11_500),
+]
+
+// What's read is what the writer meant, so text that two writers could mean differently is refused.
+test "however feet and inches are spelled and spaced, they're never read as another length" {
+  foot = each("'", "’", "ft", "ft.", "feet")
+  inch = each("", "\"", "in", "in.")
+  gap = each("", " ")
+  for (feet, feet_thousandths) in numerals {
+    for (inches, inch_thousandths) in numerals {
+      for middle in ["", " "] {
+        written = "{feet}{gap}{foot}{middle}{inches}{gap}{inch}"
+        meant = (12 * feet_thousandths + inch_thousandths) * 25_400
+        read = some(parse_range("{written}-20 ft").span.low) catch _ { none }
+        has_loose_point = inches.starts_with(".") or "{foot}{middle}".ends_with(".")
+        if has_loose_point and read is none { continue }
+        expect (written, read) == (written, some(meant))
+      }
+    }
+  }
+}
+
 table Piece | text: Str {
   zero      | "0"
   seven     | "7"
