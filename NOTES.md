@@ -37,6 +37,7 @@
 - A lost person is listed once, under the first size in the file that fits them.
 - A range needs two different ends and a unit, with a decimal point and up to three decimals. For
   "up to 80 kg", enter 0-80 kg. Shoe sizes don't convert exactly, so enter a boot's length.
+- A point between feet and inches, as in 6'.5" or 6ft.5in, is refused, since it could be read two ways.
 - A length over 10 m or a weight over 1,000 kg is refused as a slip.
 - Names of gear, columns and sizes are matched ignoring case and extra spaces. A size that's entered
   twice for one kind of gear is refused.

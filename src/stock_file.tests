@@ -83,6 +83,11 @@ test "a number that's likely a slip is refused, with the reason" {
       "Weight is 68-77.0001 kg: can't read 77.0001: write it like 67.5, with up to three decimals",
     ),
     (
+      "170-178 cm",
+      `5'-6'.5"`,
+      `Height is 5'-6'.5": a point after a unit can be read two ways: write 6'0.5" or 6'5"`,
+    ),
+    (
       ",6,",
       ",99999999999999999,",
       "owned is 99999999999999999, but has to be a whole number, 0 or more",

@@ -49,6 +49,7 @@ pub type RangeError =
   | bad_number(Text)
   | no_unit
   | unknown_unit(Text)
+  | unclear_point
   | too_many_inches
   | mixed_dimensions
   | too_large(Dimension)
@@ -61,6 +62,7 @@ RangeError is Shown {
       :bad_number(number) => "can't read {number}: write it like 67.5, with up to three decimals"
       :no_unit => "the range needs a unit: mm, cm, m, in, ft, kg or lb"
       :unknown_unit(name) => "{name} isn't a unit: use mm, cm, m, in, ft, kg or lb"
+      :unclear_point => "a point after a unit can be read two ways: write 6'0.5\" or 6'5\""
       :too_many_inches => "the inches after feet have to be under 12"
       :mixed_dimensions => "one end is a length and the other is a weight"
       :too_large(dimension) => "that's more than {dimension.limit_text}"
@@ -84,7 +86,11 @@ fn eat_number(edit input: scan.Scanner) -> Number? {
 }
 
 fn eat_unit(edit input: scan.Scanner) -> Unit? {
-  name = input.eat_chars_while(c => not c.is_digit()).trim()
+  written = input.eat_chars_while(c => not c.is_digit())
+
+  // In 6ft.5in, the point could end the unit or begin the number.
+  if written.ends_with(".") and not input.is_at_end() { fail RangeError.unclear_point }
+  name = written.trim()
   if name.is_empty() { return none }
   unit_named(name.trim_suffix(".")) else fail RangeError.unknown_unit(name)
 }

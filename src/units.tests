@@ -70,7 +70,7 @@ test "a range that could be misread is refused" {
 }
 
 test "six feet and half an inch isn't taken for six feet five" {
-  expect parse_range(each(`5'10"-6'.5"`, "5 ft 10 in to 6ft.5in")) fails _
+  expect parse_range(each(`5'10"-6'.5"`, "5 ft 10 in to 6ft.5in")) fails :unclear_point
 }
 
 // Ways to write a number, and the thousandths that the writer means.
