@@ -105,6 +105,15 @@ test "a file without usable headings or rows is refused" {
   expect mistakes(header + "\"" + suit) == ["2: a quote isn't closed"]
 }
 
+test "two ditto marks don't make one size of two rows" {
+  rows = """
+    Wetsuits,",Breaker,L,4,178-185 cm,77-86 kg,
+    Wetsuits,",Breaker,XL,2,185-190 cm,86-95 kg,
+    """
+
+  expect mistakes(header + suit + rows).map(mistake => mistake.cut(':').0) == ["3"]
+}
+
 test "a damaged file is refused, or gives sizes that have names" (position: u16, new_byte: u8?) {
   var bytes = copy (header + suit + "Packs,Fell,Ridge,S,0,5'7\"-6',,15-17 in\n").bytes
   at = Int(position) % bytes.size
