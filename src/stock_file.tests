@@ -114,6 +114,39 @@ test "two ditto marks don't make one size of two rows" {
   expect mistakes(header + suit + rows).map(mistake => mistake.cut(':').0) == ["3"]
 }
 
+type QuoteSlip = ditto | before | after
+
+fn QuoteSlip.in_cell(self, cell: Str) -> Text {
+  match self {
+    :ditto => "\""
+    :before => "\"{cell}"
+    :after => "{cell}\""
+  }
+}
+
+test "wherever two stray quotes fall, the file is refused or has a size for each row" {
+  (separator, line_end) = each((",", "\n"), (";", "\r\n"), ("\t", "\r"))
+  first_slip = each(QuoteSlip.all)
+  second_slip = each(QuoteSlip.all)
+
+  // There are as few columns as there can be, with a name at each end.
+  var cells: List<Text> = ["gear", "maker", "model", "owned", "Height", "Weight", "size"]
+  for size in ["22", "25", "30"] {
+    cells.extend(["Snowshoes", "Fell", "Lynx", "4", "60-70 in", "68-77 kg", size])
+  }
+
+  for second in 0..cells.size {
+    for first in 0..second {
+      var typed = copy cells
+      typed[first] = first_slip.in_cell(cells[first])
+      typed[second] = second_slip.in_cell(cells[second])
+      text = typed.chunks(7).map(row => row.join(separator)).join(line_end)
+      gear = parse(text) catch _ { continue }
+      expect (text, gear.sum(kind => kind.items.size)) == (text, 3)
+    }
+  }
+}
+
 test "a damaged file is refused, or gives sizes that have names" (position: u16, new_byte: u8?) {
   var bytes = copy (header + suit + "Packs,Fell,Ridge,S,0,5'7\"-6',,15-17 in\n").bytes
   at = Int(position) % bytes.size
