@@ -120,22 +120,46 @@ fn check_header(line: Int, names: [Text]) {
   if not all.is_empty() { fail Mistakes { all } }
 }
 
+fn only_mistake(line: Int, message: Str) -> Mistakes {
+  Mistakes { all: [Mistake { line, message }] }
+}
+
+fn is_range(text: Str) -> Bool {
+  _ = units.parse_range(text) catch _ { return false }
+  true
+}
+
+// CSV makes one cell of all that's between two stray quotes, such as ditto marks on two rows. This
+// tells that from a name or a heading that just has a line break in it.
+fn runs_into_next(row: [Text], separator: csv.Separator, is_header: Bool) -> Bool {
+  broken = row.filter(cell => cell.has('\n') or cell.has('\r'))
+  if broken.is_empty() { return false }
+
+  // Any text can be a heading, so the rest of a row could pass for more of them.
+  if is_header {
+    return row.any(cell => cell.split(separator).any(part => is_range(part)))
+  }
+
+  // A size is only accepted if its cells line up again, which leaves a row's worth in that one.
+  broken.any(cell => cell.split(separator).count() >= fixed_columns.size + 2)
+}
+
 // Returns the rows that aren't blank, each with its line number.
 fn filled_rows(text: Str) -> List<(Int, List<Text>)> {
   // Someone who types 5'7" by hand won't know that CSV wants the mark doubled.
   separator = csv.guess_separator(text)
   repaired = csv.repair(text, separator, csv.Leniency { quotes: :allow_bare, allow_lone_cr: true })
   var reader = csv.reader(repaired, separator), rows = List<(Int, List<Text>)>()
-  while reader.next() {
+  while reader.next() catch e { fail only_mistake(e.line, "{e.kind.message()}") } {
+    if runs_into_next(reader.row, separator, is_header: rows.is_empty()) {
+      fail only_mistake(reader.line, "a quote isn't closed until a later row")
+    }
+
     cells = reader.row.map(cell => tidy(cell))
     if cells.any(cell => not cell.is_empty()) { rows.push((reader.line, cells)) }
   }
 
   rows
-}
-
-fn only_mistake(line: Int, message: Str) -> Mistakes {
-  Mistakes { all: [Mistake { line, message }] }
 }
 
 // Returns each kind of gear, and each of its sizes, in the file's order.
@@ -144,7 +168,7 @@ pub fn parse(text: Str) -> List<Gear> {
     every gear in result { has_distinct_names(gear) }
   }
 
-  rows = filled_rows(text) catch e { fail only_mistake(e.line, "{e.kind.message()}") }
+  rows = filled_rows(text)
   (header_line, header) = rows.first() else fail only_mistake(1, "the file is empty")
   check_header(header_line, header)
   if rows.size == 1 {

@@ -111,7 +111,22 @@ test "two ditto marks don't make one size of two rows" {
     Wetsuits,",Breaker,XL,2,185-190 cm,86-95 kg,
     """
 
-  expect mistakes(header + suit + rows).map(mistake => mistake.cut(':').0) == ["3"]
+  expect mistakes(header + suit + rows) == ["3: a quote isn't closed until a later row"]
+}
+
+test "an open quote in the headings doesn't swallow the first size" {
+  expect mistakes(header.replace("Torso", `"Torso`) + suit.replace(",M,", `,22",`) + suit)
+    == ["1: a quote isn't closed until a later row"]
+}
+
+test "a quoted heading can have a line break and a comma" {
+  expect parse(header.replace("Weight", "\"Weight,\ndressed\"") + suit)[0].column.name
+    == "Weight, dressed"
+}
+
+test "a quoted name can have a line break, or any number of commas" {
+  (typed, read) = each(("Breaker,\nII", "Breaker, II"), ("1,2,3,4,5,6,7", "1,2,3,4,5,6,7"))
+  expect parse(header + suit.replace("Breaker", "\"{typed}\""))[0].items[0].model == read
 }
 
 type QuoteSlip = ditto | before | after
