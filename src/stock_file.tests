@@ -42,6 +42,12 @@ test "a spreadsheet's habits make no difference" {
   expect parse(text) == parse(header + suit)
 }
 
+test "a zero-width space doesn't make a second size, or a second kind of gear" {
+  expect mistakes(header + suit + suit.replace("Breaker", "Breaker\u{200b}"))
+    == ["3: Tidewell Breaker M is already on line 2"]
+  expect parse(header + suit + "\u{200b}" + suit.replace(",M,", ",L,")).size == 1
+}
+
 test "every bad row is reported, with its line" {
   rows = """
     Wetsuits,Tidewell,Breaker,S,-1,160-170 cm,55-68 kg,
