@@ -48,6 +48,23 @@ test "a zero-width space doesn't make a second size, or a second kind of gear" {
   expect parse(header + suit + "\u{200b}" + suit.replace(",M,", ",L,")).size == 1
 }
 
+const controls = "\u{0}\u{1b}\u{7f}\u{9d}"
+const breaks_and_joiners = "\u{ad}\u{34f}\u{200b}\u{200c}\u{200d}\u{2060}\u{feff}"
+const direction_marks = "\u{200e}\u{202a}\u{202e}\u{2069}"
+const fillers_and_selectors = "\u{3164}\u{fe0f}\u{e0041}"
+
+// Two files that look the same on the screen have the same stock, or the same mistakes.
+test "a character that doesn't show makes no difference, wherever it is" {
+  text = header + suit + suit.replace(",M,", each(",L,", ", ,"))
+  for unseen in each(controls, breaks_and_joiners, direction_marks, fillers_and_selectors).chars {
+    for at in 0..=text.size {
+      pasted = "{text[..at]}{unseen}{text[at..]}"
+      expect mistakes(pasted) == mistakes(text)
+      if mistakes(text).is_empty() { expect parse(pasted) == parse(text) }
+    }
+  }
+}
+
 test "every bad row is reported, with its line" {
   rows = """
     Wetsuits,Tidewell,Breaker,S,-1,160-170 cm,55-68 kg,
