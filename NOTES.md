@@ -41,6 +41,7 @@
 - A length over 10 m or a weight over 1,000 kg is refused as a slip.
 - Names of gear, columns and sizes are matched ignoring case and extra spaces. A size that's entered
   twice for one kind of gear is refused.
+- Characters that don't show, such as zero-width spaces and joiners, are dropped from every cell.
 - The stock file is UTF-8, and may be separated by commas, semicolons or tabs.
 - A quoted cell that runs on into the next row is refused, since it comes from two stray quotes.
 - A run replaces the five pages, and touches nothing else in the folder. It refuses to replace the

@@ -16,11 +16,14 @@ data Row { line: Int, names: [Text], cells: [Text] }
 
 fn Row.mistake(self, message: Str) -> Mistake { Mistake { line: @line, message } }
 
-// Spreadsheets keep stray spaces and line breaks, which would make one name look like two.
+fn is_invisible(c: Char) -> Bool { unicode.is_default_ignorable(c) or c.is_unsafe_to_print() }
+
+// Spreadsheets keep stray spaces and line breaks, and pasted text brings characters that don't
+// show. Either would make two names of one.
 fn tidy(cell: Str) -> Text {
   var spaced = ""
   for c in cell.chars {
-    spaced.push_char(if c.is_space() { ' ' } else { c })
+    if c.is_space() { spaced.push(' ') } else if not is_invisible(c) { spaced.push_char(c) }
   }
 
   spaced.words().list().join(" ")
