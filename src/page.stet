@@ -1,5 +1,6 @@
 // What all the printed pages share.
 import markup
+import unicode
 import ./stock { Item }
 
 const style: Html = embed "style.html"
@@ -31,7 +32,8 @@ pub fn tints(items: [Item]) -> List<Text> {
   var models = Map<Text, Int>(), classes = List<Text>()
   for item in items {
     count = models.size
-    classes.push("tint{models.get_or_insert(item.model_name(), count) % tint_count}")
+    model = unicode.name_key(item.model_name())
+    classes.push("tint{models.get_or_insert(model, count) % tint_count}")
   }
 
   classes
