@@ -66,6 +66,17 @@ spec fn has_distinct_names(gear: Gear) -> Bool {
 
 fn key_of(item: Item) -> Text { unicode.name_key(item.name()) }
 
+// The harm to rule out: a size is entered again with another count or range, and a box gives it as
+// its own fallback.
+pub proof fn no_size_twice(gear: Gear, earlier: Size, later: Size) {
+  require has_distinct_names(gear), earlier < later < gear.items.size
+
+  spec first = gear.items[earlier]
+  spec second = gear.items[later]
+  claim (first.maker, first.model, first.size) != (second.maker, second.model, second.size)
+  claim unicode.name_key(first.name()) != unicode.name_key(second.name())
+}
+
 // The stock that's been read so far. Its maps are keyed by `unicode.name_key`.
 type Stock { gear: Map<Text, Gear> = Map(), item_lines: Map<(Text, Text), Int> = Map() }
   claim every _, gear in @gear { has_distinct_names(gear) }
