@@ -77,6 +77,8 @@ pub proof fn no_size_twice(gear: Gear, earlier: Size, later: Size) {
   claim unicode.name_key(first.name()) != unicode.name_key(second.name())
 }
 
+spec fn size_count(all: [Gear]) -> Int { all.sum(gear => gear.items.size) }
+
 // The stock that's been read so far. Its maps are keyed by `unicode.name_key`.
 type Stock { gear: Map<Text, Gear> = Map(), item_lines: Map<(Text, Text), Int> = Map() }
   claim every _, gear in @gear { has_distinct_names(gear) }
@@ -89,6 +91,10 @@ fn described(measurement: Measurement) -> Text {
 }
 
 fn Stock.add(edit self, row: Row) {
+  claim if succeeds {
+    size_count(@gear.values()) == size_count((old @gear).values()) + 1
+  }
+
   name = row.required("gear")
   ranges = row.ranges()
   [(down, row_span), (across, column_span)] =
@@ -182,6 +188,9 @@ pub fn parse(text: Str) -> List<Gear> {
     every gear in result { has_distinct_names(gear) }
   }
 
+  // No row is passed over: there's a size for each one under the headings.
+  claim if succeeds { size_count(result) == filled_rows(text).size - 1 }
+
   rows = filled_rows(text)
   (header_line, header) = rows.first() else fail only_mistake(1, "the file is empty")
   check_header(header_line, header)
@@ -191,7 +200,9 @@ pub fn parse(text: Str) -> List<Gear> {
 
   // A row may leave off its last cells, or run on past the headings.
   var names = copy header, stock = Stock {}, all = List<Mistake>()
-  for (line, written) in rows[1..] {
+  for done, (line, written) in rows[1..] {
+    invariant if all.is_empty() { size_count(stock.gear.values()) == done }
+
     var cells = copy written
     cells.grow_to(names.size, "")
     names.grow_to(cells.size, "")
