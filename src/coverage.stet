@@ -29,9 +29,28 @@ pub fn all_cells(chart: Chart?) -> List<Cell> {
   shown.cells.flat_map(row => row)
 }
 
+spec fn filled_count(cell: Cell) -> Int {
+  if cell.first is none { 0 } else { head_count(cell.region) }
+}
+
 // The people who get a first choice.
 pub fn offered(chart: Chart?) -> List<Region> {
   claim every person: Person { is_in(result, person) == is_offered(chart, person) }
+
+  // Each filled cell is counted once, so the chart's percentage can't be inflated.
+  claim if chart is some(shown) {
+    result.sum(region => head_count(region))
+      == shown.cells.sum(row => row.sum(cell => filled_count(cell)))
+  }
+
+  proof filter_sum(
+    all_cells(chart),
+    cell => cell.first is not none,
+    cell => head_count(cell.region),
+  )
+  if chart is some(shown) {
+    proof sum_by_pieces(all_cells(chart), shown.cells, cell => filled_count(cell))
+  }
 
   all_cells(chart).filter(cell => cell.first is not none).map(cell => cell.region)
 }
