@@ -42,6 +42,9 @@ fn would_replace(stock: Path, folder: Path, files: [File]) -> Bool {
 
 // The lock keeps two runs from leaving some files of each.
 fn save(folder: Path, files: [File]) {
+  // It doesn't succeed without a save for every page.
+  claim if succeeds { io.save.calls.size == files.size }
+
   io.make_folders(folder)
   _lock = io.lock("{folder}/")
   for file in files { io.save("{folder}/{file.name}", file.contents.text()) }
@@ -50,7 +53,7 @@ fn save(folder: Path, files: [File]) {
 fn main() -> u8 {
   // A run that's refused saves nothing, and one that couldn't save a page says so.
   claim if result == exit_bad_stock or result == exit_cannot_start { io.save never called }
-  claim if io.save failed _ { result == exit_cannot_save }
+  claim if save failed _ or io.save failed _ { result == exit_cannot_save }
 
   // Pages are saved only after the check that none is the stock file. Nothing is moved or removed.
   claim before io.save(_, _) { would_replace returned false }
