@@ -142,6 +142,16 @@ test "an open quote in the headings doesn't swallow the first size" {
     == ["1: a quote isn't closed until a later row"]
 }
 
+test "nor does it when the size's only range comes right after the line break" {
+  rows = """
+    Height,Weight,gear,maker,model,size,owned,"Torso
+    60-70 in,",Wetsuits,Tidewell,Breaker,M,6
+    65-75 in,68-77 kg,Wetsuits,Tidewell,Breaker,L,6
+    """
+
+  expect mistakes(rows) == ["1: a quote isn't closed until a later row"]
+}
+
 test "a quoted heading can have a line break and a comma" {
   expect parse(header.replace("Weight", "\"Weight,\ndressed\"") + suit)[0].column.name
     == "Weight, dressed"
