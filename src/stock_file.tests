@@ -177,18 +177,22 @@ test "wherever two stray quotes fall, the file is refused or has a size for each
   first_slip = each(QuoteSlip.all)
   second_slip = each(QuoteSlip.all)
 
-  // There are as few columns as there can be, with a name at each end.
-  var cells: List<Text> = ["gear", "maker", "model", "owned", "Height", "Weight", "size"]
-  for size in ["22", "25", "30"] {
-    cells.extend(["Snowshoes", "Fell", "Lynx", "4", "60-70 in", "68-77 kg", size])
-  }
+  // Any column can come first, and there may be a spare one at the end.
+  turn = each(0..7)
+  width = each(7, 8)
+  var rows: List<Text> = ["gear,maker,model,owned,Height,Weight,size,Torso"]
+  for size in ["22", "25", "30"] { rows.push("Snowshoes,Fell,Lynx,4,60-70 in,68-77 kg,{size},") }
+  cells: List<Text> = rows.flat_map(row => {
+    written: List<Text> = row.split(',').map(cell => copy cell)
+    written[turn..7] + written[..turn] + written[7..width]
+  })
 
   for second in 0..cells.size {
     for first in 0..second {
       var typed = copy cells
       typed[first] = first_slip.in_cell(cells[first])
       typed[second] = second_slip.in_cell(cells[second])
-      text = typed.chunks(7).map(row => row.join(separator)).join(line_end)
+      text = typed.chunks(width).map(row => row.join(separator)).join(line_end)
       gear = parse(text) catch _ { continue }
       expect (text, gear.sum(kind => kind.items.size)) == (text, 3)
     }
