@@ -144,21 +144,25 @@ fn only_mistake(line: Int, message: Str) -> Mistakes {
   Mistakes { all: [Mistake { line, message }] }
 }
 
-fn is_range(text: Str) -> Bool {
-  _ = units.parse_range(text) catch _ { return false }
-  true
+fn is_line_break(c: Char) -> Bool { c is '\n' | '\r' }
+
+fn holds_a_range(cell: Str, separator: csv.Separator) -> Bool {
+  for part in unicode.split_where(cell, c => c == Char(separator) or is_line_break(c)) {
+    _ = units.parse_range(part) catch _ { continue }
+    return true
+  }
+
+  false
 }
 
 // CSV makes one cell of all that's between two stray quotes, such as ditto marks on two rows. This
 // tells that from a name or a heading that just has a line break in it.
 fn runs_into_next(row: [Text], separator: csv.Separator, is_header: Bool) -> Bool {
-  broken = row.filter(cell => cell.has('\n') or cell.has('\r'))
+  broken = row.filter(cell => cell.chars.any(c => is_line_break(c)))
   if broken.is_empty() { return false }
 
   // Any text can be a heading, so the rest of a row could pass for more of them.
-  if is_header {
-    return row.any(cell => cell.split(separator).any(part => is_range(part)))
-  }
+  if is_header { return row.any(cell => holds_a_range(cell, separator)) }
 
   // A size is only accepted if its cells line up again, which leaves a row's worth in that one.
   broken.any(cell => cell.split(separator).count() >= fixed_columns.size + 2)
