@@ -42,6 +42,15 @@ test "a spreadsheet's habits make no difference" {
   expect parse(text) == parse(header + suit)
 }
 
+test "commas in a heading and a name don't hide the semicolons" {
+  text = """
+    gear;maker;model;size;owned;Height;Weight, dressed
+    Wetsuits;Kelp, Inc;Otter;M;2;60-70 in;50-60 kg;
+    """
+
+  expect mistakes(text) == []
+}
+
 test "a zero-width space doesn't make a second size, or a second kind of gear" {
   expect mistakes(header + suit + suit.replace("Breaker", "Breaker\u{200b}"))
     == ["3: Tidewell Breaker M is already on line 2"]
