@@ -51,6 +51,32 @@ test "commas in a heading and a name don't hide the semicolons" {
   expect mistakes(text) == []
 }
 
+// A row as a spreadsheet saves it.
+fn exported(cells: [Text], separator: Str) -> Text {
+  written: List<Text> = cells.map(cell => {
+    needs_quotes = [separator, "\n", "\""].any(mark => cell.contains(mark))
+    if needs_quotes { "\"" + cell.replace("\"", "\"\"") + "\"" } else { cell }
+  })
+
+  written.join(separator)
+}
+
+test "whatever marks its names have, a file is read by its own separator" {
+  separator = each(",", ";", "\t")
+  row_end = each("", separator)
+  marks = ["", ",", ";", "\t", "|", ",\n", "\""]
+  for in_heading in marks {
+    for in_maker in marks {
+      for in_model in marks {
+        headings = ["gear", "maker", "model", "size", "owned", "Height", "Net{in_heading} weight"]
+        size = ["Suits", "A{in_maker} B", "C{in_model} D", "M", "2", "60-70 in", "50-60 kg"]
+        text = "{exported(headings, separator)}\n{exported(size, separator)}{row_end}\n"
+        expect (text, mistakes(text)) == (text, [])
+      }
+    }
+  }
+}
+
 test "a zero-width space doesn't make a second size, or a second kind of gear" {
   expect mistakes(header + suit + suit.replace("Breaker", "Breaker\u{200b}"))
     == ["3: Tidewell Breaker M is already on line 2"]
