@@ -168,11 +168,31 @@ fn runs_into_next(row: [Text], separator: csv.Separator, is_header: Bool) -> Boo
   broken.any(cell => cell.split(separator).count() >= fixed_columns.size + 2)
 }
 
+// Someone who types 5'7" by hand won't know that CSV wants the mark doubled.
+const leniency = csv.Leniency { quotes: :allow_bare, allow_lone_cr: true }
+
+fn splits_headings(text: Str, separator: csv.Separator) -> Bool {
+  repaired = csv.repair(text, separator, leniency)
+  var reader = csv.reader(repaired, separator)
+  while reader.next() catch _ { false } {
+    keys = reader.row.map(cell => unicode.name_key(tidy(cell)))
+    if keys.any(key => not key.is_empty()) { return fixed_columns.all(column => keys.has(column)) }
+  }
+
+  false
+}
+
+// The headings settle it, since names can hold any of these. If they're wrong, the guess lets us
+// say which column is missing.
+fn separator_of(text: Str) -> csv.Separator {
+  usual: List<csv.Separator> = [',', ';', '\t']
+  usual.first_where(separator => splits_headings(text, separator)) else csv.guess_separator(text)
+}
+
 // Returns the rows that aren't blank, each with its line number.
 fn filled_rows(text: Str) -> List<(Int, List<Text>)> {
-  // Someone who types 5'7" by hand won't know that CSV wants the mark doubled.
-  separator = csv.guess_separator(text)
-  repaired = csv.repair(text, separator, csv.Leniency { quotes: :allow_bare, allow_lone_cr: true })
+  separator = separator_of(text)
+  repaired = csv.repair(text, separator, leniency)
   var reader = csv.reader(repaired, separator), rows = List<(Int, List<Text>)>()
   while reader.next() catch e { fail only_mistake(e.line, "{e.kind.message()}") } {
     if runs_into_next(reader.row, separator, is_header: rows.is_empty()) {
