@@ -18,16 +18,19 @@ That saves five pages in tmp/charts. Open them in a browser to print them.
 | nothing-fits.html | The people whom no size in stock fits |
 | lost-coverage.html | What each chart leaves out: people (with a size that fits them), fallbacks and sizes |
 
-A chart has at most 8 rows and 7 columns, and drops any that improves it by less than 2%. To trade
-a bigger chart for less lost coverage:
+A chart has at most 8 rows and 7 columns, and drops any that improves it by 2% or less. That can
+leave a size off, such as a child's beside wide adult ones, so read lost-coverage.html before you
+print. To trade a bigger chart for less lost coverage:
 
     tmp/fitting-charts example/stock.csv tmp/charts --rows 12 --columns 9 --min-gain 0
 
-Every sheet of a run has the same edition code at its foot, so an out-of-date one is easy to spot.
+Each chart, list and set of tags from a run ends with the same edition code, so an out-of-date one
+is easy to spot. If it runs over several sheets, the code is only on the last.
 
 It exits with 1 for mistakes in the stock file, which it lists by line, and with 2 for a wrong
 command line or a file that it can't read. Neither changes any page. It exits with 3 if a page
-couldn't be saved. Some pages may then be old ones, so run it again.
+couldn't be saved. Some pages may then be old ones, so run it again. If only the summary couldn't be
+printed, it exits with 101 (or 141 for a closed pipe), and the pages are saved.
 
 ## The stock file
 
@@ -40,15 +43,17 @@ Save a spreadsheet as CSV, with a row for each size:
 
 Every column after the five fixed ones is a measurement, named as you like. Each kind of gear fills
 in two of them: the left one becomes its chart's rows, and the right one its columns. Copy each
-range as the maker gives it, in mm, cm, m, in, ft, kg or lb. Both ends count as fitting.
+range as the maker gives it, in mm, cm, m, in, ft, kg or lb. Both ends count as fitting. Leave units
+out of the headings, which are printed on both systems' charts. 5.8 ft is a decimal, and isn't 5'8".
 
 Ranges are taken as written, so 160-169 cm and 170-179 cm leave a gap. Enter 160-170 cm if you know
 that the sizes meet.
 
 ## What's proved, and what's tested
 
-The proofs begin once a range has been split into its numbers and units. They end at the words for
-each range, and at the lists that go on the pages. They cover every stock and every person.
+The proofs begin once the file has been split into rows, and a range into its numbers and units.
+They end at the words for each range, and at the lists that go on the pages. They cover every stock
+and every person.
 
 Units and words:
 
@@ -65,9 +70,11 @@ Charts:
 - A size in a box fits everyone whom the box's two headings name, and the shop owns at least one.
 - A box is empty only if no size in stock fits all of it. The fallback is another size, and is missing
   only if no other fits all of the box. The two are the most owned of those that fit.
-- A stock file is never accepted with one size twice for a kind of gear.
+- A stock file is never accepted with one size twice for a kind of gear, ignoring case. An accepted
+  file gives as many sizes as it has filled rows under the headings.
 - Everyone between a chart's edges is named by exactly one row's heading, and one column's.
-- A chart keeps to `--rows` and `--columns`. There is one if any size in stock fits the smallest box.
+- A chart keeps to its limits on rows and columns. There is one if any size in stock fits the
+  smallest box.
 
 The manager's lists:
 
@@ -87,14 +94,16 @@ Checked as the program runs: the lines that the search proposes are in rising or
 
 Only tested:
 
-- Splitting the stock file into sizes, numbers and units, and which spellings mean which unit.
+- Splitting the stock file into rows, names, numbers and units. That includes finding its separator,
+  refusing stray quotes, dropping characters that don't show, and which spellings mean which unit.
+- Passing `--rows` and `--columns` on to the charts, and handing all five pages over to be saved.
 - Putting the words, names and lists in their places on the pages. test/printed_pages.py reads back
   every chart, tag, list and percentage, and checks them against the stock file in exact numbers. Its
   stocks have up to three kinds of gear and 30 sizes of each, in every unit.
-- Where the lines go, and `--min-gain`. The search may miss the best layout, which can only cost
-  coverage or clutter. It matches trying every layout on small stocks, and test/real_shops.py checks
-  that it finds the best for 30 shops with five makers and 25 sizes each. slow/best_scores.py works
-  out those best scores exactly, in a minute or so.
+- Where the lines go, `--min-gain`, and that a chart has any filled box at all. The search may miss
+  the best layout, which can only cost coverage or clutter. It matches trying every layout on small
+  stocks, and test/real_shops.py checks that it finds the best for 30 shops with five makers and 25
+  sizes each. slow/best_scores.py works out those best scores exactly, in a minute or so.
 - The choice between sizes that are equally well stocked, and the drawing.
 - That the stock file is never replaced, and that a failing disk leaves each page old or new.
 

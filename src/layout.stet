@@ -14,7 +14,8 @@ pub type BandCount = Int where it >= 1, "has to be at least 1"
 pub type Percent = Decimal(2)
 pub type MinGain = Percent where 0 <= it <= 100, "has to be from 0 to 100"
 
-// A row or a column has to add `min_gain` percent of the best score, or it's just clutter.
+// A row or a column has to add more than `min_gain` percent of the best score, or it's just
+// clutter.
 pub data Limits { rows: BandCount, columns: BandCount, min_gain: MinGain }
 
 const worth_of_any_size = 200  // See `Choices.worth`.

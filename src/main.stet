@@ -18,7 +18,7 @@ data Options {
   folder: cli.File,
   rows: BandCount = 8,     // the most rows that a chart may have
   columns: BandCount = 7,  // the most columns that a chart may have
-  min_gain: MinGain = 2,   // drop a row or a column that improves a chart by less than this
+  min_gain: MinGain = 2,   // drop a row or a column that improves a chart by no more than this
 }
 
 Options is cli.Cli {
