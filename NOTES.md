@@ -1,27 +1,7 @@
 # Notes
 
 ## Open questions
-- **What about people between two of a maker's whole numbers?** A table with S at 160-169 cm and M
-  at 170-179 cm says nothing about 169.5 cm. Ranges are taken as written, so neither size fits that
-  person, and the gap is on the list of people nothing fits. A manager who trusts the sizes to meet
-  can enter 160-170. It's costly for the many tables that are written this way. Each gap takes a row
-  or a column that only says Ask, so five such sizes don't fit on the default chart. And someone at a
-  size's top number (169 cm) falls in that row, which the percentage doesn't show: with 63-65, 66-68
-  and 69-71 in, a chart that "covers 99%" sends a quarter of whole-number customers to Ask. The
-  alternative is to take all measurements as rounded to whole units, so that 169 and 170 meet.
-- **Which size is the first choice?** The spec doesn't say. It's the one that the shop owns most of,
-  since that's the likeliest to be on the rack. Ties go to the size whose range is best centered
-  on the cell, and then to the earlier row of the file.
-- **How small is small, and whose coverage matters most?** The spec gives no numbers, so the limits are
-  options. There's no data on customers, so every pair of measurements counts the same, and the
-  percentages are of measurements and not of customers.
-- **Should every size in stock be on the chart when there's room?** A size is left off, and listed,
-  if its rows and columns add too little. So ten child's suits (110-120 cm, 18-24 kg) vanish beside
-  one wide adult size, on a chart of one box that "covers 98%". The example's metric chart for packs
-  leaves off Ridge 50 L. `--min-gain 0` brings both back. The alternative is to reward each size
-  that's named, at the cost of bigger charts.
-- **Should each rack tag carry the edition code?** It's printed once, after a kind of gear's tags, so
-  a tag that's been cut out can't be told from an old one.
+None.
 
 ## Rules that must always hold
 1. A size in a cell fits everyone in that cell, in metric and in customary units.
@@ -31,9 +11,24 @@
 4. A cell is empty, or has no fallback, only if no size, or no second size, fits all of it.
 5. Everyone whom the stock fits is either offered a size by the chart or listed for the manager.
 6. The list of people nothing fits has all of them, and nobody else, apart from rounding marked ≈.
-7. A rack tag never promises a wider range than the maker does.
+7. A rack tag never promises a wider range than the maker does, with `--close-gaps` or without.
+8. Without `--close-gaps`, no range is widened. With it, a range is widened only across a gap between
+   whole numbers in its own model, and "fits" in rules 1 to 6 goes by the closed ranges.
 
 ## Other rules
+- The first choice is the size that the shop owns most of. Ties go to the size whose range is best
+  centered on the cell, and then to the earlier row of the file.
+- Every pair of measurements counts the same, so the percentages are of measurements and not of
+  customers.
+- For `--close-gaps`, a model is the rows with the same gear, maker and model, including sizes with 0
+  owned. Each name is matched by itself, so Kelp Co's Otter isn't Kelp's Co Otter.
+- In each of a model's two measurements, there's a gap where one size ends at a whole cm, in, kg or
+  lb, another begins at the next, and none takes in anything between. The sizes at a gap meet halfway
+  in inches, and at the higher number otherwise. The option changes the edition code.
+- Without the option, a line before "Saved in" names each kind of gear where it would widen a size in
+  stock. A gap in cm, kg or lb widens only the sizes below it, so there's no line if none is owned.
+- A chart's line ends with how many sizes in stock it leaves off, if there's a chart and it leaves any.
+- Each rack tag carries the edition code.
 - Lines fall on whole centimeters, kilograms and pounds, and on half inches. So where two sizes meet
   between two of those, as 5'11" does in centimeters, neither fits the thin band there.
 - Someone exactly on a line is in the band that begins there. The last band includes both its ends.
