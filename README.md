@@ -19,8 +19,9 @@ That saves five pages in tmp/charts. Open them in a browser to print them.
 | lost-coverage.html | What each chart leaves out: people (with a size that fits them), fallbacks and sizes |
 
 A chart has at most 8 rows and 7 columns, and drops any that improves it by 2% or less. That can
-leave a size off, such as a child's beside wide adult ones, so read lost-coverage.html before you
-print. To trade a bigger chart for less lost coverage:
+leave a size off, such as a child's beside wide adult ones. The line that the run prints for that
+chart then ends with a count, as in "leaving off 2 sizes", and lost-coverage.html names them. To
+trade a bigger chart for less lost coverage:
 
     tmp/fitting-charts example/stock.csv tmp/charts --rows 12 --columns 9 --min-gain 0
 

@@ -18,6 +18,10 @@ fn with_tool(scene: fn()) {
   scenarios.run(main, autostart: false, files: [("stock.csv", two_suits)], scene)
 }
 
+fn success(summary: [Str]) -> CommandResult {
+  CommandResult { stdout: "{summary.join("\n")}\n{saved}" }
+}
+
 fn failure(exit_code: u8, message: Str) -> CommandResult {
   CommandResult { exit_code, stderr: "fitting-charts: {message}\n" }
 }
@@ -51,6 +55,19 @@ test "the options limit a chart's size, and change its edition" with scenarios {
     expect run_command("stock.csv out --rows 2 --columns 1").stdout
       .starts_with("Wetsuits, metric: 1 row by 1 column, covering 50% ")
     expect not page_text("charts-metric").contains(footer)
+  })
+}
+
+test "a chart's line counts the sizes in stock that it leaves off" with scenarios {
+  with_tool(() => {
+    suits = header
+      + "Wetsuits,Tidewell,Breaker,One,10,150-200 cm,45-110 kg\n"
+      + "Wetsuits,Tidewell,Minnow,6,10,110-120 cm,18-24 kg\n"
+    write_file("stock.csv", suits)
+    expect run_command("stock.csv out") == success([
+      "Wetsuits, metric: 1 row by 1 column, covering 98% of what the stock fits, leaving off 1 size",
+      "Wetsuits, customary: 1 row by 1 column, covering 93% of what the stock fits, leaving off 1 size",
+    ])
   })
 }
 

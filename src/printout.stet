@@ -19,7 +19,9 @@ fn summary(gear: Gear, system: System, chart: Chart?, losses: [Loss]) -> Text {
   shown = chart else return "{label}: every size's range is too narrow to chart"
   rows = shown.rows.bands.size.with_noun("row", "rows")
   columns = shown.columns.bands.size.with_noun("column", "columns")
-  "{label}: {rows} by {columns}, covering {percent}% of what the stock fits"
+  line = "{label}: {rows} by {columns}, covering {percent}% of what the stock fits"
+  left_off = coverage.left_off(gear.items, chart).size
+  if left_off == 0 { line } else { "{line}, leaving off {left_off.with_noun("size", "sizes")}" }
 }
 
 fn file(name: Str, title: Str, edition: Str, sheets: [Html]) -> File {

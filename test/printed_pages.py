@@ -131,7 +131,8 @@ def check_lost_coverage(gear, system, chart, sheet, summary):
     percent = check_lost_people(gear, chart, read_lines(gear, system, lost))
     check_lost_fallbacks(gear, chart, read_lines(gear, system, fallbacks))
     named = {name for names in chart.cells.values() for name in names}
-    check_sizes(left_off, [item for item in gear.in_stock() if item.name not in named])
+    unnamed = [item for item in gear.in_stock() if item.name not in named]
+    check_sizes(left_off, unnamed)
 
     if percent is None:
         assert "<p>Nothing is in stock.</p>" in overview
@@ -141,13 +142,15 @@ def check_lost_coverage(gear, system, chart, sheet, summary):
         assert (percent == 100) == (not body_rows(lost))
         size = f"{counted(chart.rows, 'row')} by {counted(chart.columns, 'column')}"
         words = f"{size}, covering {percent}% of what the stock fits"
+        if unnamed:
+            words += f", leaving off {counted(unnamed, 'size')}"
         if not chart.cells:
             words = "every size's range is too narrow to chart"
     assert summary == f"{gear.name}, {system}: {words}", summary
 
 
-def counted(bands, noun):
-    return f"{len(bands)} {noun}" + "s" * (len(bands) != 1)
+def counted(things, noun):
+    return f"{len(things)} {noun}" + "s" * (len(things) != 1)
 
 
 def check_tags(gear, sheet):
