@@ -26,7 +26,8 @@ trade a bigger chart for less lost coverage:
     tmp/fitting-charts example/stock.csv tmp/charts --rows 12 --columns 9 --min-gain 0
 
 Each chart, list and set of tags from a run ends with the same edition code, so an out-of-date one
-is easy to spot. If it runs over several sheets, the code is only on the last.
+is easy to spot. If it runs over several sheets, the code is only on the last. Each rack tag has the
+code too, in small type.
 
 It exits with 1 for mistakes in the stock file, which it lists by line, and with 2 for a wrong
 command line or a file that it can't read. Neither changes any page. It exits with 3 if a page

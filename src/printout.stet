@@ -43,7 +43,7 @@ pub fn make(stock: [Gear], limits: Limits, edition: Str) -> Printout {
     files.push(file("charts-{system.name}", "{system.title} fitting charts", edition, sheets))
   }
 
-  tag_sheets = stock.map(gear => rack_tags.sheet(gear))
+  tag_sheets = stock.map(gear => rack_tags.sheet(gear, edition))
   nothing_fits_sheets = stock.map(gear => reports.nothing_fits_sheet(gear))
   files.push(file("rack-tags", "Rack tags", edition, tag_sheets))
   files.push(file("nothing-fits", "People nothing fits", edition, nothing_fits_sheets))

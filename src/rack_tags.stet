@@ -32,22 +32,24 @@ fn range_row(measurement: Measurement, span: Span) -> Html {
   "<tr><th>{measurement.name}</th><td>{metric}</td><td>{customary}</td></tr>"
 }
 
-fn tag(gear: Gear, item: Item, tint: Str) -> Html {
+// A tag gets cut out of its sheet, so it carries the edition code itself.
+fn tag(gear: Gear, item: Item, tint: Str, edition: Str) -> Html {
   """
     <div class="tag">
     <div class="name {tint}">{item.model_name()} <b>{item.size}</b></div>
     <table>{range_row(gear.row, item.fit.row)}{range_row(gear.column, item.fit.column)}</table>
     <p>{gear.name} · {item.owned} owned</p>
+    <p class="edition">Edition {edition}</p>
     </div>
 
     """
 }
 
-pub fn sheet(gear: Gear) -> Html {
+pub fn sheet(gear: Gear, edition: Str) -> Html {
   tints = page.tints(gear.items)
   var tags = List<Html>()
   for at, item in gear.items {
-    if item.is_in_stock() { tags.push(tag(gear, item, tints[at])) }
+    if item.is_in_stock() { tags.push(tag(gear, item, tints[at], edition)) }
   }
 
   if tags.is_empty() { tags.push("<p>None in stock.</p>") }

@@ -27,6 +27,7 @@
   .tag table { width: 100%; margin-top: 1mm; font-size: 9pt }
   .tag th, .tag td { border: 0; padding: 0.5mm 1mm; text-align: left }
   .tag p { margin: 1mm; font-size: 8pt }
+  .tag .edition { font-size: 7pt; color: #555 }
 
   h2 { font-size: 12pt; margin: 5mm 0 2mm; break-after: avoid }
   .list th { background: #eceff1; text-align: left }

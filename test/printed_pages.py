@@ -154,9 +154,11 @@ def counted(things, noun):
 
 
 def check_tags(gear, sheet):
+    edition = re.search("<footer>(Edition [0-9a-f]{6})</footer>", sheet)[1]
     for tag, item in zip(sheet.split('<div class="tag">')[1:], gear.in_stock(), strict=True):
         assert text(tag).split("\n")[1] == item.name
         assert f"{gear.name} · {item.owned} owned" in text(tag)
+        assert f'<p class="edition">{edition}</p>\n</div>' in tag
         lines = re.findall("<tr><th>(.*?)</th><td>(.*?)</td><td>(.*?)</td></tr>", tag)
         measured = [(gear.row, item.row), (gear.column, item.column)]
         for (name, *ranges), (measurement, fit) in zip(lines, measured, strict=True):
