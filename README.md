@@ -48,8 +48,25 @@ in two of them: the left one becomes its chart's rows, and the right one its col
 range as the maker gives it, in mm, cm, m, in, ft, kg or lb. Both ends count as fitting. Leave units
 out of the headings, which are printed on both systems' charts. 5.8 ft is a decimal, and isn't 5'8".
 
-Ranges are taken as written, so 160-169 cm and 170-179 cm leave a gap. Enter 160-170 cm if you know
-that the sizes meet.
+## Sizes that meet at whole numbers
+
+Ranges are taken as written, so 16-17 in and 18-19 in leave a gap, where a chart can only say Ask.
+If you know that such sizes meet, add `--close-gaps`.
+
+It looks at each model alone, including its sizes with 0 owned, and at each of its two measurements
+alone. There's a gap where one size ends at a whole number of centimeters, inches, kilograms or
+pounds, another begins at the next, and no size of the model takes in anything between. It goes by
+the amounts, so 5'5" is 65 in, and 1.69 m is 169 cm.
+
+| Unit | The sizes meet | As written | Taken as |
+|-|-|-|-|
+| in | halfway | 16-17 and 18-19 | 16-17.5 and 17.5-19 |
+| cm, kg or lb | at the higher number | 160-169 and 170-179 | 160-170 and 170-179 |
+
+A wider gap, or one between two models, stays open.
+
+The charts, the lists and the percentages are then just as if you had typed the closed ranges. Rack
+tags still show the maker's own. The option changes the edition code.
 
 ## What's proved, and what's tested
 

@@ -1,4 +1,4 @@
-// fitting-charts STOCK FOLDER [--rows N] [--columns N] [--min-gain PERCENT]
+// fitting-charts STOCK FOLDER [--rows N] [--columns N] [--min-gain PERCENT] [--close-gaps]
 import cli
 import codec
 import io
@@ -16,9 +16,10 @@ import ./stock_file
 data Options {
   stock: cli.File,
   folder: cli.File,
-  rows: BandCount = 8,     // the most rows that a chart may have
+  rows: BandCount = 8,  // the most rows that a chart may have
   columns: BandCount = 7,  // the most columns that a chart may have
-  min_gain: MinGain = 2,   // drop a row or a column that improves a chart by no more than this
+  min_gain: MinGain = 2,  // drop a row or a column that improves a chart by no more than this
+  close_gaps: Bool,  // let a model's sizes meet between whole numbers, as in 16-17 and 18-19 in
 }
 
 Options is cli.Cli {
@@ -34,7 +35,10 @@ fn report(exit_code: u8, message: Str) -> u8 {
 }
 
 // A short code that changes with the stock file or the options.
-fn edition(text: Str, limits: Limits) -> Text { codec.hex(sha256.sha256("{limits} {text}")[..3]) }
+fn edition(text: Str, limits: Limits, close_gaps: Bool) -> Text {
+  flag = if close_gaps { "--close-gaps " } else { "" }
+  codec.hex(sha256.sha256("{flag}{limits} {text}")[..3])
+}
 
 fn would_replace(stock: Path, folder: Path, files: [File]) -> Bool {
   files.any(file => io.is_same_file(stock, "{folder}/{file.name}"))
@@ -75,7 +79,7 @@ fn main() -> u8 {
   }
 
   limits = Limits { rows: options.rows, columns: options.columns, min_gain: options.min_gain }
-  made = printout.make(stock, limits, edition(text, limits))
+  made = printout.make(stock, limits, options.close_gaps, edition(text, limits, options.close_gaps))
   folder = options.folder.path()
   {
     if would_replace(options.stock.path(), folder, made.files) {

@@ -7,6 +7,11 @@ const two_suits = header
   + "Wetsuits,Tidewell,Breaker,S,2,160-170 cm,55-70 kg\n"
   + "Wetsuits,Tidewell,Breaker,M,3,170-180 cm,65-80 kg\n"
 
+const packs = "gear,maker,model,size,owned,Torso,Hips\n"
+  + "Packs,Fellgate,Ridge 50,S,5,16-17 in,26-31 in\n"
+  + "Packs,Fellgate,Ridge 50,M,9,18-19 in,32-37 in\n"
+  + "Packs,Fellgate,Ridge 50,L,6,20-21 in,38-43 in\n"
+
 const saved = "Saved in out: charts-metric.html, charts-customary.html, rack-tags.html, "
   + "nothing-fits.html, lost-coverage.html\n"
 
@@ -17,6 +22,8 @@ const page_names: List<Text> = [
 fn with_tool(scene: fn()) {
   scenarios.run(main, autostart: false, files: [("stock.csv", two_suits)], scene)
 }
+
+fn write_stock(rows: [Str]) { write_file("stock.csv", "{header}{rows.join("\n")}\n") }
 
 fn success(summary: [Str]) -> CommandResult {
   CommandResult { stdout: "{summary.join("\n")}\n{saved}" }
@@ -48,8 +55,8 @@ test "it saves every page, and sums up the charts" with scenarios {
 
 test "the options limit a chart's size, and change its edition" with scenarios {
   with_tool(() => {
-    footer =
-      "<footer>Edition {edition(two_suits, Limits { rows: 8, columns: 7, min_gain: 2 })}</footer>"
+    limits = Limits { rows: 8, columns: 7, min_gain: 2 }
+    footer = "<footer>Edition {edition(two_suits, limits, close_gaps: false)}</footer>"
     _ = run_command("stock.csv out")
     expect page_text("charts-metric").contains(footer)
     expect run_command("stock.csv out --rows 2 --columns 1").stdout
@@ -58,12 +65,81 @@ test "the options limit a chart's size, and change its edition" with scenarios {
   })
 }
 
+test "--close-gaps lets the sizes meet everywhere but on the rack tags" with scenarios {
+  with_tool(() => {
+    write_file("stock.csv", packs)
+    _ = run_command("stock.csv out")
+    expect page_text("nothing-fits").contains("<td>over 17 to under 18 in</td><td>any</td>")
+
+    expect run_command("stock.csv out --close-gaps") == success([
+      "Packs, metric: 5 rows by 5 columns, covering 72% of what the stock fits",
+      "Packs, customary: 3 rows by 3 columns, covering 99% of what the stock fits",
+    ])
+    expect page_text("charts-customary").contains("16 to under 17.5 in")
+    expect page_text("nothing-fits").contains("<td>16 to 17.5 in</td><td>under 26 in</td>")
+    expect not page_text("nothing-fits").contains("over 17 ")
+    expect page_text("rack-tags").contains("<td>16 to 17 in</td>")
+  })
+}
+
+test "--close-gaps closes centimeters and kilograms" with scenarios {
+  with_tool(() => {
+    write_stock([
+      "Wetsuits,Tidewell,Breaker,XS,5,150-159 cm,45-54 kg",
+      "Wetsuits,Tidewell,Breaker,S,5,160-169 cm,55-64 kg",
+      "Wetsuits,Tidewell,Breaker,M,5,170-179 cm,65-74 kg",
+      "Wetsuits,Tidewell,Breaker,L,5,180-189 cm,75-84 kg",
+    ])
+    expect run_command("stock.csv out --close-gaps") == success([
+      "Wetsuits, metric: 4 rows by 4 columns, covering 99% of what the stock fits",
+      "Wetsuits, customary: 7 rows by 7 columns, covering 80% of what the stock fits",
+    ])
+  })
+}
+
+test "--close-gaps goes by all of a model's sizes, however they're typed" with scenarios {
+  with_tool(() => {
+    write_stock([
+      "Wetsuits,Kelp Co,Otter,M,5,66-68 in,100-200 lb",
+      `Wetsuits,KELP CO,otter,S,5,5'3"-5'5",100-200 lb`,
+      "Wetsuits,Kelp Co,Otter,L,0,69-71 in,100-200 lb",
+    ])
+    expect run_command("stock.csv out --close-gaps") == success([
+      "Wetsuits, metric: 3 rows by 1 column, covering 76% of what the stock fits",
+      "Wetsuits, customary: 2 rows by 1 column, covering 100% of what the stock fits",
+    ])
+  })
+}
+
+test "--close-gaps leaves a wider gap open, and one between two models" with scenarios {
+  with_tool(() => {
+    write_stock([
+      "Wetsuits,Tidewell,Breaker,S,5,160-169 cm,50-90 kg",
+      "Wetsuits,Tidewell,Swell,M,5,170-179 cm,50-90 kg",
+      "Wetsuits,Tidewell,Swell,L,5,181-190 cm,50-90 kg",
+    ])
+    expect run_command("stock.csv out --close-gaps") == success([
+      "Wetsuits, metric: 5 rows by 1 column, covering 99% of what the stock fits",
+      "Wetsuits, customary: 5 rows by 1 column, covering 88% of what the stock fits",
+    ])
+  })
+}
+
+test "--close-gaps changes the edition, even with no gap to close" with scenarios {
+  with_tool(() => {
+    _ = run_command("stock.csv out")
+    before = page_names.map(name => page_text(name))
+    _ = run_command("stock.csv out --close-gaps")
+    for at, name in page_names { expect page_text(name) != before[at] }
+  })
+}
+
 test "a chart's line counts the sizes in stock that it leaves off" with scenarios {
   with_tool(() => {
-    suits = header
-      + "Wetsuits,Tidewell,Breaker,One,10,150-200 cm,45-110 kg\n"
-      + "Wetsuits,Tidewell,Minnow,6,10,110-120 cm,18-24 kg\n"
-    write_file("stock.csv", suits)
+    write_stock([
+      "Wetsuits,Tidewell,Breaker,One,10,150-200 cm,45-110 kg",
+      "Wetsuits,Tidewell,Minnow,6,10,110-120 cm,18-24 kg",
+    ])
     expect run_command("stock.csv out") == success([
       "Wetsuits, metric: 1 row by 1 column, covering 98% of what the stock fits, leaving off 1 size",
       "Wetsuits, customary: 1 row by 1 column, covering 93% of what the stock fits, leaving off 1 size",

@@ -2,6 +2,7 @@
 import markup
 import ./chart { Chart }
 import ./coverage { Loss }
+import ./gaps
 import ./layout { Limits }
 import ./page
 import ./rack_tags
@@ -28,11 +29,13 @@ fn file(name: Str, title: Str, edition: Str, sheets: [Html]) -> File {
   File { name: "{name}.html", contents: page.document(title, edition, sheets) }
 }
 
-pub fn make(stock: [Gear], limits: Limits, edition: Str) -> Printout {
+pub fn make(stock: [Gear], limits: Limits, close_gaps: Bool, edition: Str) -> Printout {
+  // Only the rack tags keep to the makers' own ranges once the gaps are closed.
+  charted = stock.map(gear => if close_gaps { gaps.close(gear) } else { gear })
   var files = List<File>(), lost_sheets = List<Html>(), lines = List<Text>()
   for system in System.all {
     var sheets = List<Html>()
-    for gear in stock {
+    for gear in charted {
       chart = layout.plan(gear, system, limits)
       losses = coverage.lost(gear.items, chart)
       sheets.push(wall_chart.sheet(gear, system, chart))
@@ -44,7 +47,7 @@ pub fn make(stock: [Gear], limits: Limits, edition: Str) -> Printout {
   }
 
   tag_sheets = stock.map(gear => rack_tags.sheet(gear, edition))
-  nothing_fits_sheets = stock.map(gear => reports.nothing_fits_sheet(gear))
+  nothing_fits_sheets = charted.map(gear => reports.nothing_fits_sheet(gear))
   files.push(file("rack-tags", "Rack tags", edition, tag_sheets))
   files.push(file("nothing-fits", "People nothing fits", edition, nothing_fits_sheets))
   files.push(file("lost-coverage", "Lost coverage", edition, lost_sheets))
