@@ -51,7 +51,8 @@ out of the headings, which are printed on both systems' charts. 5.8 ft is a deci
 ## Sizes that meet at whole numbers
 
 Ranges are taken as written, so 16-17 in and 18-19 in leave a gap, where a chart can only say Ask.
-If you know that such sizes meet, add `--close-gaps`.
+If you know that such sizes meet, add `--close-gaps`. A run without it names each kind of gear where
+it would widen a size in stock.
 
 It looks at each model alone, including its sizes with 0 owned, and at each of its two measurements
 alone. There's a gap where one size ends at a whole number of centimeters, inches, kilograms or

@@ -69,3 +69,13 @@ pub fn close(gear: Gear) -> Gear {
 
   Gear { ..gear, items }
 }
+
+// Whether closing the gaps would widen a size that's in stock.
+pub fn would_widen_stock(gear: Gear) -> Bool {
+  closed = close(gear)
+  for at, item in gear.items {
+    if item.is_in_stock() and closed.items[at].fit != item.fit { return true }
+  }
+
+  false
+}

@@ -99,3 +99,14 @@ test "each model is looked at alone, however its name was typed" {
     by_height(["160-170 cm", "165-175 cm", "170-179 cm"]),
   )
 }
+
+test "only a size in stock counts as widened" {
+  short = item("S", 0, "160-169 cm", "50-90 kg")
+  tall = item("M", 0, "170-179 cm", "50-90 kg")
+  expect would_widen_stock(wetsuits([Item { ..short, owned: 1 }, tall]))
+  expect not would_widen_stock(wetsuits([short, Item { ..tall, owned: 1 }]))
+
+  // In inches, the size above the gap is widened too.
+  in_inches = [item("S", 0, "63-65 in", "50-90 kg"), item("M", 1, "66-68 in", "50-90 kg")]
+  expect would_widen_stock(wetsuits(in_inches))
+}

@@ -65,6 +65,51 @@ test "the options limit a chart's size, and change its edition" with scenarios {
   })
 }
 
+test "a run points out the gaps that --close-gaps would close" with scenarios {
+  with_tool(() => {
+    write_file("stock.csv", packs)
+    expect run_command("stock.csv out") == success([
+      "Packs, metric: 5 rows by 5 columns, covering 70% of what the stock fits",
+      "Packs, customary: 5 rows by 5 columns, covering 99% of what the stock fits",
+      "Packs: some sizes leave gaps between whole numbers; see --close-gaps",
+    ])
+  })
+}
+
+test "a run points out no gap where a size with none owned lies between" with scenarios {
+  with_tool(() => {
+    write_stock([
+      "Wetsuits,Tidewell,Breaker,S,5,160-169 cm,50-90 kg",
+      "Wetsuits,Tidewell,Breaker,MS,0,165-175 cm,50-90 kg",
+      "Wetsuits,Tidewell,Breaker,M,5,170-179 cm,50-90 kg",
+    ])
+    expect run_command("stock.csv out") == success([
+      "Wetsuits, metric: 3 rows by 1 column, covering 99% of what the stock fits",
+      "Wetsuits, customary: 3 rows by 1 column, covering 90% of what the stock fits",
+    ])
+  })
+}
+
+test "a run names just the gear with gaps, after all the charts" with scenarios {
+  with_tool(() => {
+    write_stock([
+      "Wetsuits,Tidewell,Breaker,One,10,150-200 cm,45-110 kg",
+      "Wetsuits,Tidewell,Minnow,6,10,110-120 cm,18-24 kg",
+      "Wetsuits,Tidewell,Minnow,8,10,120-130 cm,24-28 kg",
+      "Wetsuits,Tidewell,Minnow,10,0,130-140 cm,28-34 kg",
+      "Vests,Nordhav,Bob,S,4,150-190 cm,40-59 kg",
+      "Vests,Nordhav,Bob,M,4,150-190 cm,60-80 kg",
+    ])
+    expect run_command("stock.csv out") == success([
+      "Wetsuits, metric: 1 row by 1 column, covering 97% of what the stock fits, leaving off 2 sizes",
+      "Vests, metric: 1 row by 3 columns, covering 99% of what the stock fits",
+      "Wetsuits, customary: 1 row by 1 column, covering 92% of what the stock fits, leaving off 2 sizes",
+      "Vests, customary: 1 row by 3 columns, covering 93% of what the stock fits",
+      "Vests: some sizes leave gaps between whole numbers; see --close-gaps",
+    ])
+  })
+}
+
 test "--close-gaps lets the sizes meet everywhere but on the rack tags" with scenarios {
   with_tool(() => {
     write_file("stock.csv", packs)

@@ -46,6 +46,12 @@ pub fn make(stock: [Gear], limits: Limits, close_gaps: Bool, edition: Str) -> Pr
     files.push(file("charts-{system.name}", "{system.title} fitting charts", edition, sheets))
   }
 
+  for gear in stock {
+    if not close_gaps and gaps.would_widen_stock(gear) {
+      lines.push("{gear.name}: some sizes leave gaps between whole numbers; see --close-gaps")
+    }
+  }
+
   tag_sheets = stock.map(gear => rack_tags.sheet(gear, edition))
   nothing_fits_sheets = charted.map(gear => reports.nothing_fits_sheet(gear))
   files.push(file("rack-tags", "Rack tags", edition, tag_sheets))
