@@ -28,7 +28,7 @@ SCALES = {
     "lb": Scale(POUND // 10, POUND),
 }
 
-Item = namedtuple("Item", "name owned row column")
+Item = namedtuple("Item", "name model owned row column")
 Chart = namedtuple("Chart", "rows columns cells")
 
 
@@ -108,13 +108,45 @@ def read_stock(path):
         measured = [Measurement(name, cell.endswith(("kg", "lb"))) for name, cell in ranges.items()]
         gear = stock.setdefault(line["gear"], Gear(line["gear"], *measured, []))
         name = "{maker} {model} {size}".format(**line)
-        gear.items.append(Item(name, int(line["owned"]), *map(written_range, ranges.values())))
+        model = line["maker"].lower(), line["model"].lower()
+        gear.items.append(Item(name, model, int(line["owned"]), *map(written_range, ranges.values())))
     return list(stock.values())
 
 
-def run(path, rows, columns, min_gain):
+def closed_range(span, measurement, model):
+    """`model` has this measurement's range for each of the model's sizes."""
+    def is_gap(end, start):
+        between = Span(end + 1, start - 1)
+        return (
+            any(other.high == end for other in model)
+            and any(other.low == start for other in model)
+            and not any(other.overlaps(between) for other in model)
+        )
+
+    low, high = span.low, span.high
+    for unit in (KG, POUND) if measurement.is_weight else (CM, INCH):
+        if span.high % unit == 0 and is_gap(span.high, span.high + unit):
+            high += INCH // 2 if unit == INCH else unit
+        if span.low % unit == 0 and is_gap(span.low - unit, span.low) and unit == INCH:
+            low -= INCH // 2
+    return Span(low, high)
+
+
+def closed(gear):
+    """Returns the gear as --close-gaps takes it."""
+    items = []
+    for item in gear.items:
+        model = [other for other in gear.items if other.model == item.model]
+        row = closed_range(item.row, gear.row, [other.row for other in model])
+        column = closed_range(item.column, gear.column, [other.column for other in model])
+        items.append(item._replace(row=row, column=column))
+    return gear._replace(items=items)
+
+
+def run(path, rows, columns, min_gain, close_gaps=False):
     """Saves the pages in out/, and returns the lines that the program printed."""
     options = [f"--rows={rows}", f"--columns={columns}", f"--min-gain={min_gain}"]
+    options += ["--close-gaps"] * close_gaps
     command = [os.environ["PROGRAM"], path, "out", *options]
     return subprocess.run(command, check=True, stdout=subprocess.PIPE, text=True).stdout.splitlines()
 

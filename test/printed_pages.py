@@ -9,7 +9,8 @@ import re
 from decimal import Decimal
 from pathlib import Path
 
-from pages import FIXED, SYSTEMS, Span, body_rows, read_chart, read_stock, run, sheets, text
+from pages import FIXED, SYSTEMS, UNITS, Span
+from pages import body_rows, closed, read_chart, read_stock, run, sheets, text
 
 
 def check_bands(bands, scale, limit):
@@ -177,9 +178,10 @@ def titled(name, titles):
     return found
 
 
-def check(path, row_limit=8, column_limit=7, min_gain=2):
-    summary = run(path, row_limit, column_limit, min_gain)
-    stock = read_stock(path)
+def check(path, row_limit=8, column_limit=7, min_gain=2, close_gaps=False):
+    summary = run(path, row_limit, column_limit, min_gain, close_gaps)
+    written = read_stock(path)
+    stock = [closed(gear) if close_gaps else gear for gear in written]
     titles = {"metric": "Metric", "customary": "US customary"}
     pairs = [(gear, system) for system in SYSTEMS for gear in stock]
     tags = titled("rack-tags", [f"{gear.name} Rack tags" for gear in stock])
@@ -190,7 +192,7 @@ def check(path, row_limit=8, column_limit=7, min_gain=2):
         for system in SYSTEMS
         for sheet in titled("charts-" + system, [f"{gear.name} {titles[system]}" for gear in stock])
     ]
-    for gear, sheet in zip(stock, tags):
+    for gear, sheet in zip(written, tags):
         check_tags(gear, sheet)
     for at, (gear, system) in enumerate(pairs):
         chart = read_chart(gear, system, walls[at])
@@ -198,6 +200,11 @@ def check(path, row_limit=8, column_limit=7, min_gain=2):
         check_chart(gear, system, chart, row_limit, column_limit)
         check_lost_coverage(gear, system, chart, lost[at], summary[at])
         check_nothing_fits(gear, system, unfitted[at % len(stock)])
+    assert summary[len(pairs) : -1] == [
+        f"{gear.name}: some sizes leave gaps between whole numbers; see --close-gaps"
+        for gear in written
+        if not close_gaps and closed(gear).in_stock() != gear.in_stock()
+    ], summary
 
 
 def random_range(rng, choices):
@@ -264,10 +271,70 @@ def write_mixed_stock(path, rng):
                 line[name] = mixed_range(rng, MEASUREMENTS[name], rng.random() < sliver_share)
             lines.append(line)
     rng.shuffle(lines)
+    write_lines(path, rng.sample(list(MEASUREMENTS), len(MEASUREMENTS)), lines)
+
+
+def write_lines(path, measured, lines):
     with open(path, "w", newline="") as file:
-        writer = csv.DictWriter(file, FIXED + rng.sample(list(MEASUREMENTS), len(MEASUREMENTS)))
+        writer = csv.DictWriter(file, FIXED + measured)
         writer.writeheader()
         writer.writerows(lines)
+
+
+def typed(span, units):
+    """Writes each end in the first of the units that gives it exactly."""
+    def end(amount):
+        unit = next(unit for unit in units if amount * 1000 % UNITS[unit] == 0)
+        return f"{Decimal(amount) / UNITS[unit]} {unit}"
+
+    return f"{end(span.low)}-{end(span.high)}"
+
+
+def near_whole_range(rng, unit, least):
+    """Most begin one unit after another could end. The rest miss that, by a hair or by a unit."""
+    def nudge():
+        return rng.choice([0] * 30 + [-1000, -500, -1, 1, 500, 1000]) * UNITS[unit] // 1000
+
+    low = least + 4 * rng.randint(0, 4)
+    high = low + rng.choice([3, 3, 3, 7])
+    span = Span(low * UNITS[unit] + nudge(), high * UNITS[unit] + nudge())
+    same_kind = [unit] if unit in ("kg", "lb") else ["mm", "cm", "m", "in", "ft"]
+    return typed(span, rng.sample(same_kind, len(same_kind)))
+
+
+def write_whole_number_stock(path, rng):
+    """The kinds of gear share their models' names. One end is 127 cm, which is also 50 in."""
+    lines = []
+    for gear in ["Suits", "Packs", "Vests"]:
+        systems = rng.choice([[0], [1], [0, 1]])
+        for size in range(rng.choice([2, 5, 12])):
+            maker, model = rng.choice([("A", "B C"), ("a", "b c"), ("A B", "C"), ("D", "C")])
+            line = dict(gear=gear, maker=maker, model=model, size=size, owned=rng.randint(0, 2))
+            line["Height"] = near_whole_range(rng, *[("cm", 120), ("in", 43)][rng.choice(systems)])
+            line["Weight"] = near_whole_range(rng, *[("kg", 20), ("lb", 50)][rng.choice(systems)])
+            lines.append(line)
+    rng.shuffle(lines)
+    write_lines(path, ["Height", "Weight"], lines)
+
+
+def write_closed_copy(path, copy):
+    lines = list(csv.DictReader(Path(path).read_text().splitlines()))
+    sizes = {gear.name: iter(closed(gear).items) for gear in read_stock(path)}
+    for line in lines:
+        item = next(sizes[line["gear"]])
+        line.update(Height=typed(item.row, ["cm", "in"]), Weight=typed(item.column, ["kg", "lb"]))
+    write_lines(copy, ["Height", "Weight"], lines)
+
+
+def check_as_if_typed(path):
+    """Apart from the tags and the edition, the option is the same as typing the closed ranges."""
+    def outcome(stock_path, close_gaps):
+        summary = run(stock_path, 8, 7, 2, close_gaps)
+        names = ["charts-metric", "charts-customary", "nothing-fits", "lost-coverage"]
+        return summary, [sheet.split("<footer>")[0] for name in names for sheet in sheets(name)]
+
+    write_closed_copy(path, "closed.csv")
+    assert outcome(path, True) == outcome("closed.csv", False)
 
 
 check(Path(__file__).resolve().parent.parent / "example" / "stock.csv")
@@ -277,3 +344,10 @@ for write_stock in (write_random_stock, write_mixed_stock):
         rng = random.Random(seed)
         write_stock("stock.csv", rng)
         check("stock.csv", rng.randint(1, 9), rng.randint(1, 9), rng.choice([0, 2, 20]))
+
+for seed in range(40):
+    print("write_whole_number_stock seed", seed)
+    write_whole_number_stock("stock.csv", random.Random(seed))
+    check("stock.csv")
+    check("stock.csv", close_gaps=True)
+    check_as_if_typed("stock.csv")
