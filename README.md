@@ -85,6 +85,15 @@ Units and words:
   less than a tenth of a unit.
 - A rack tag's words name nobody outside the maker's range, and give up less than a tenth at each end.
 
+Closing gaps:
+
+- With `--close-gaps`, each end of a range that's at a gap in its own model moves to where the sizes
+  meet, by the rule above. No other end moves, and nothing else about a size changes.
+- A closed range loses nobody, gains at most half an inch or a kilogram at each end, and never goes
+  past the model's lowest or highest end.
+- The charts and the lists are worked out from the closed ranges with the option, so "fits" below
+  goes by those. Without it they get the maker's own ranges, as the rack tags always do.
+
 Charts:
 
 - A size in a box fits everyone whom the box's two headings name, and the shop owns at least one.
@@ -117,9 +126,12 @@ Only tested:
 - Splitting the stock file into rows, names, numbers and units. That includes finding its separator,
   refusing stray quotes, dropping characters that don't show, and which spellings mean which unit.
 - Passing `--rows` and `--columns` on to the charts, and handing all five pages over to be saved.
+- The edition code, and the lines that a run prints. The sizes that are left off, and whether
+  `--close-gaps` would widen one in stock, are proved, but putting them on those lines isn't.
 - Putting the words, names and lists in their places on the pages. test/printed_pages.py reads back
   every chart, tag, list and percentage, and checks them against the stock file in exact numbers. Its
-  stocks have up to three kinds of gear and 30 sizes of each, in every unit.
+  stocks have up to three kinds of gear and 30 sizes of each, in every unit. For `--close-gaps`, it
+  also compares the pages with those of a file that has the closed ranges typed in.
 - Where the lines go, `--min-gain`, and that a chart has any filled box at all. The search may miss
   the best layout, which can only cost coverage or clutter. It matches trying every layout on small
   stocks, and test/real_shops.py checks that it finds the best for 30 shops with five makers and 25

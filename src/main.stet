@@ -63,6 +63,13 @@ fn main() -> u8 {
   claim before io.save(_, _) { would_replace returned false }
   claim never uses files except [files.read, io.make_folders, io.lock, io.save]
 
+  // The pages are made from the stock as it was read, and gaps are closed just when that's asked
+  // for.
+  claim before printout.make(stock, _, close_gaps, _) {
+    any stock_file.parse(_) returned parsed { stock == parsed }
+      and any cli.read<Options>(_, _, _, _, _) returned asked { close_gaps == asked.close_gaps }
+  }
+
   options = cli.read<Options>("fitting-charts") catch e { return cli.report(e) }
   name = options.stock.text()
   bytes = io.read(options.stock.path()) catch e {

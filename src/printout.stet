@@ -29,8 +29,24 @@ fn file(name: Str, title: Str, edition: Str, sheets: [Html]) -> File {
   File { name: "{name}.html", contents: page.document(title, edition, sheets) }
 }
 
+spec fn is_charted(gear: Gear, stock: [Gear], close_gaps: Bool) -> Bool {
+  any written in stock {
+    gear == if close_gaps { gaps.close(written) } else { written }
+  }
+}
+
 pub fn make(stock: [Gear], limits: Limits, close_gaps: Bool, edition: Str) -> Printout {
-  // Only the rack tags keep to the makers' own ranges once the gaps are closed.
+  // The rack tags always get the makers' own ranges.
+  claim before rack_tags.sheet(gear, _) { stock.has(gear) }
+
+  // The charts and the lists get the closed ranges with the option, and the makers' own without it.
+  claim before layout.plan(gear, _, _) { is_charted(gear, stock, close_gaps) }
+  claim before reports.nothing_fits_sheet(gear) { is_charted(gear, stock, close_gaps) }
+  claim before reports.lost_coverage_sheet(gear, _, _, _) { is_charted(gear, stock, close_gaps) }
+  claim before coverage.lost(items, _) {
+    any gear: Gear { items == gear.items and is_charted(gear, stock, close_gaps) }
+  }
+
   charted = stock.map(gear => if close_gaps { gaps.close(gear) } else { gear })
   var files = List<File>(), lost_sheets = List<Html>(), lines = List<Text>()
   for system in System.all {
