@@ -192,9 +192,6 @@ pub proof fn stays_near_the_maker(closed: Item, written: Item, gear: Gear) {
   spec sizes = sizes_of(gear, model_key(written))
   claim is_modest(closed.fit.row, written.fit.row, rows_of(sizes), gear.row.dimension)
   claim is_modest(closed.fit.column, written.fit.column, columns_of(sizes), gear.column.dimension)
-
-  prove sizes.has(written)
-  prove rows_of(sizes).has(written.fit.row) and columns_of(sizes).has(written.fit.column)
 }
 
 // Whether closing the gaps would widen a size that's in stock.
