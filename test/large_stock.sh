@@ -16,3 +16,17 @@ awk 'BEGIN {
 grep -q '^Suits, metric: . rows by . columns' summary
 grep -q '^Suits, customary: . rows by . columns' summary
 test "$(grep -c '<div class="tag">' out/rack-tags.html)" = 444
+
+# One model, with a gap after each size in both measurements, up to the largest that's allowed.
+awk 'BEGIN {
+  print "gear,maker,model,size,owned,torso,weight"
+  for (i = 0; i < 197; i++) {
+    printf "Packs,Maker,Model,%d,1,%d-%d in,%d-%d lb\n", i, 2 * i, 2 * i + 1, 11 * i, 11 * i + 10
+  }
+}' > gaps.csv
+
+"$PROGRAM" gaps.csv out > summary
+grep -q '^Packs: some sizes leave gaps between whole numbers' summary
+"$PROGRAM" gaps.csv out --close-gaps > summary
+grep -q '<td>over 391.5 to 393 in</td><td>under 2156 lb</td>' out/nothing-fits.html
+grep -q '<td>392 to 393 in</td>' out/rack-tags.html
