@@ -28,6 +28,7 @@ None.
 - Without the option, a line before "Saved in" names each kind of gear where it would widen a size in
   stock. A gap in cm, kg or lb widens only the sizes below it, so there's no line if none is owned.
 - A chart's line ends with how many sizes in stock it leaves off, if there's a chart and it leaves any.
+  A count of 1,000 or more has commas.
 - Each rack tag carries the edition code.
 - Lines fall on whole centimeters, kilograms and pounds, and on half inches. So where two sizes meet
   between two of those, as 5'11" does in centimeters, neither fits the thin band there.

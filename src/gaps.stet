@@ -108,6 +108,7 @@ fn widened(span: Span, gaps: [Gap]) -> Span {
 type ModelKey = (Text, Text)
 
 fn model_key(item: Item) -> ModelKey {
+  // The claims below use this key too, so this one keeps a slip here from changing them.
   claim result == (unicode.name_key(item.maker), unicode.name_key(item.model))
 
   (unicode.name_key(item.maker), unicode.name_key(item.model))
