@@ -1,19 +1,25 @@
 # Notes
 
 ## Open questions
-None.
+1. What is `--min-gain` a percentage of, for a further sheet? For now, the chart's score without that
+   sheet. For a row or a column it's still of the best score, so the two differ slightly.
+2. Should a size that's left off get a sheet if it lies within a row that only says Ask, in the
+   middle of another sheet? For now it doesn't, since it isn't clear of that sheet's rows, and it
+   would take two further sheets.
 
 ## Rules that must always hold
 1. A size in a cell fits everyone in that cell, in metric and in customary units.
-2. Everyone within a chart's range is in exactly one row and one column.
+2. Everyone within a sheet's edges is in exactly one of its rows and one of its columns.
 3. Staff are never sent for gear that the shop doesn't own, and a fallback is never the first choice
    again.
 4. A cell is empty, or has no fallback, only if no size, or no second size, fits all of it.
-5. Everyone whom the stock fits is either offered a size by the chart or listed for the manager.
+5. Everyone whom the stock fits is either offered a size on their own sheet or listed for the manager.
 6. The list of people nothing fits has all of them, and nobody else, apart from rounding marked ≈.
 7. A rack tag never promises a wider range than the maker does, with `--close-gaps` or without.
 8. Without `--close-gaps`, no range is widened. With it, a range is widened only across a gap between
    whole numbers in its own model, and "fits" in rules 1 to 6 goes by the closed ranges.
+9. Everyone belongs to exactly one of a chart's sheets, by their printed titles, and no other sheet
+   has a row for them.
 
 ## Other rules
 - The first choice is the size that the shop owns most of. Ties go to the size whose range is best
@@ -32,11 +38,22 @@ None.
 - Each rack tag carries the edition code.
 - Lines fall on whole centimeters, kilograms and pounds, and on half inches. So where two sizes meet
   between two of those, as 5'11" does in centimeters, neither fits the thin band there.
-- Someone exactly on a line is in the band that begins there. The last band includes both its ends.
+- Someone exactly on a line is in the band that begins there. The last band includes both its ends,
+  unless it's a row that reaches the next sheet's first. Then it says "under".
 - The two systems' charts are chosen separately, so they may offer one person different sizes.
 - Lines are chosen for the best score. A filled cell scores its area. Each of its two sizes adds up
   to half as much again, in proportion to how many are owned beside that gear's best-stocked size.
-  `--min-gain` is a percentage of that score.
+  For a row or a column, `--min-gain` is a percentage of its own sheet's best score.
+- A chart takes at most `--sheets` sheets, which divide up the rows' measurement. A sheet begins
+  where its first row does, and never begins or ends with a row that only says Ask.
+- Splits fall on the ends of ranges, as lines do. They're chosen for the best sum of the sheets'
+  scores. Ties go to fewer sheets, and then to fewer rows and columns.
+- A further sheet has to raise that sum by more than `--min-gain`. Where one doesn't, two are used if
+  together they raise it by that much twice over.
+- Any sheets that are still to spare go to sizes that are left off, and whose exact ranges are clear
+  of every sheet's rows or only touch them. The sheet that scores most comes first. It has to name
+  such a size, and may show others too.
+- A `--sheets` above 1 changes the edition code, even if every chart takes one sheet.
 - The same stock and options always give the same pages.
 - A measurement whose name contains "height" is printed in feet and inches, and other lengths in inches.
 - Lists round outward to a tenth of a unit, and tags round inward. A tag says Ask for a range that's
