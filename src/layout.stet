@@ -1,11 +1,11 @@
-// Chooses where a chart's lines go. A poor choice here can only leave cells empty, since the chart
+// Chooses where a chart's lines go. A poor choice here can only leave cells empty, since the sheet
 // module decides what's in them.
 //
 // Given the columns, the best rows can be found exactly, and the other way around. So the search
 // takes turns at each until neither improves, and does that from many starts.
 import random
 import ./axis { Axis, Lines }
-import ./chart { Chart }
+import ./sheet { Sheet }
 import ./region { Span }
 import ./scale { Scale, System }
 import ./stock { Gear, Item }
@@ -253,7 +253,7 @@ spec fn can_be_charted(item: Item, row_scale: Scale, column_scale: Scale) -> Boo
 }
 
 // Returns none if no size in stock fits even the smallest cell.
-pub fn plan(gear: Gear, system: System, limits: Limits) -> Chart? {
+pub fn plan(gear: Gear, system: System, limits: Limits) -> Sheet? {
   claim if result is some(planned) { planned.items == gear.items }
 
   // The chart keeps to --rows and --columns, and is in this system's units.
@@ -281,5 +281,5 @@ pub fn plan(gear: Gear, system: System, limits: Limits) -> Chart? {
 
   if fits.is_empty() { return none }
   best = best_layout(fits, limits)
-  Chart(gear.items, Axis(row_scale, best.along), Axis(column_scale, best.across))
+  Sheet(gear.items, Axis(row_scale, best.along), Axis(column_scale, best.across))
 }

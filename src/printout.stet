@@ -1,6 +1,6 @@
 // Turns the stock into the files to print, and a summary for the terminal.
 import markup
-import ./chart { Chart }
+import ./sheet { Sheet }
 import ./coverage { Loss }
 import ./gaps
 import ./layout { Limits }
@@ -14,7 +14,7 @@ import ./wall_chart
 pub data File { name: Text, contents: Html }
 pub data Printout { files: List<File>, summary: List<Text> }
 
-fn summary(gear: Gear, system: System, chart: Chart?, losses: [Loss]) -> Text {
+fn summary(gear: Gear, system: System, chart: Sheet?, losses: [Loss]) -> Text {
   label = "{gear.name}, {system.name}"
   percent = coverage.percent_covered(chart, losses) else return "{label}: none in stock"
   shown = chart else return "{label}: every size's range is too narrow to chart"

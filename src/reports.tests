@@ -25,7 +25,7 @@ test "the people nothing fits are listed in both systems" {
 }
 
 fn lost_sheet(items: [Item]) -> Html {
-  chart = Chart(items, Axis(:centimeters, [170, 180]), Axis(:kilograms, [60, 70]))
+  chart = Sheet(items, Axis(:centimeters, [170, 180]), Axis(:kilograms, [60, 70]))
   lost_coverage_sheet(wetsuits(items), :metric, chart, coverage.lost(items, chart))
 }
 

@@ -1,6 +1,6 @@
 // The sheet that hangs at the counter.
 import markup
-import ./chart { Cell, Chart }
+import ./sheet { Cell, Sheet }
 import ./page
 import ./scale { System }
 import ./stock { Gear, Item }
@@ -17,7 +17,7 @@ fn cell_html(cell: Cell, items: [Item], tints: [Text]) -> Html {
   "<td class='{tints[first]}'><div class='first'>{named(items[first])}</div>{fallback}</td>"
 }
 
-fn grid(gear: Gear, chart: Chart) -> Html {
+fn grid(gear: Gear, chart: Sheet) -> Html {
   tints = page.tints(chart.items)
   headings: List<Html> = chart.columns.headings().map(heading => "<th scope='col'>{heading}</th>")
   var rows = List<Html>()
@@ -37,7 +37,7 @@ fn grid(gear: Gear, chart: Chart) -> Html {
     """
 }
 
-pub fn sheet(gear: Gear, system: System, chart: Chart?) -> Html {
+pub fn sheet(gear: Gear, system: System, chart: Sheet?) -> Html {
   body: Html = match chart {
     some(shown) => grid(gear, shown)
     none => "<p>Nothing in stock can go on this chart. Ask the manager.</p>"

@@ -2,7 +2,7 @@ import ./axis { Axis }
 import ./samples { item, wetsuits }
 
 fn printed(items: [Item]) -> Text {
-  chart = Chart(items, Axis(:centimeters, [160, 170, 180]), Axis(:kilograms, [55, 70, 80]))
+  chart = Sheet(items, Axis(:centimeters, [160, 170, 180]), Axis(:kilograms, [55, 70, 80]))
   sheet(wetsuits(items), :metric, chart).into_text()
 }
 

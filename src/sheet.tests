@@ -1,22 +1,22 @@
 import ./samples { item }
 
 // Returns each cell's sizes, with the first choice first.
-fn sizes(chart: Chart) -> List<List<Text>> {
-  chart.cells.map(row => row.map(cell => {
+fn sizes(sheet: Sheet) -> List<List<Text>> {
+  sheet.cells.map(row => row.map(cell => {
     [cell.first, cell.fallback]
-      .filter_map(choice => choice.map(at => chart.items[at].size))
+      .filter_map(choice => choice.map(at => sheet.items[at].size))
       .join(" ")
   }))
 }
 
 fn one_cell(items: [Item]) -> Text {
-  sizes(Chart(items, Axis(:centimeters, [170, 178]), Axis(:kilograms, [68, 77])))[0][0]
+  sizes(Sheet(items, Axis(:centimeters, [170, 178]), Axis(:kilograms, [68, 77])))[0][0]
 }
 
 test "a cell shows the sizes that fit all of it" {
   items = [item("S", 1, "160-175 cm", "55-70 kg"), item("M", 2, "170-180 cm", "65-80 kg")]
-  chart = Chart(items, Axis(:centimeters, [160, 170, 175, 180]), Axis(:kilograms, [55, 65, 70, 80]))
-  expect sizes(chart) == [["S", "S", ""], ["S", "M S", "M"], ["", "M", "M"]]
+  sheet = Sheet(items, Axis(:centimeters, [160, 170, 175, 180]), Axis(:kilograms, [55, 65, 70, 80]))
+  expect sizes(sheet) == [["S", "S", ""], ["S", "M S", "M"], ["", "M", "M"]]
 }
 
 test "a size that misses by a hair after conversion is left out" {
@@ -28,7 +28,7 @@ test "a size that misses by a hair after conversion is left out" {
 
 test "a size that meets a line exactly after conversion is kept" {
   items = [item("M", 1, "170.18-177.8 cm", "68-77 kg")]
-  expect sizes(Chart(items, Axis(:feet_and_inches, [134, 140]), Axis(:pounds, [150, 169])))
+  expect sizes(Sheet(items, Axis(:feet_and_inches, [134, 140]), Axis(:pounds, [150, 169])))
     == [["M"]]
 }
 

@@ -1,10 +1,10 @@
-// Fills a chart's cells. Wherever the lines were put, nothing gets in a cell unless it fits.
+// One grid of a chart. Wherever the lines were put, nothing gets in a cell unless it fits.
 import ./axis { Axis }
 import ./region { Person, Region, Span }
 import ./stock { Item }
 import ./wording
 
-// `first` and `fallback` are positions in the chart's items.
+// `first` and `fallback` are positions in the sheet's items.
 pub data Cell { region: Region, first: Size?, fallback: Size? }
 
 // The shop owns this size, and it fits every single person in the region.
@@ -33,7 +33,7 @@ spec fn Cell.is_right(self, items: [Item]) -> Bool {
   is_best(@first, items, @region, none) and is_best(@fallback, items, @region, @first)
 }
 
-pub type Chart {
+pub type Sheet {
   pub readonly items: List<Item>,
   pub readonly rows: Axis,
   pub readonly columns: Axis,
@@ -83,24 +83,24 @@ fn fill(items: [Item], region: Region) -> Cell {
   Cell { region, first, fallback: choose(items, region, first) }
 }
 
-pub fn Chart.new(items: [Item], rows: Axis, columns: Axis) -> Chart {
+pub fn Sheet.new(items: [Item], rows: Axis, columns: Axis) -> Sheet {
   claim result.items == items and result.rows == rows and result.columns == columns
 
   cells = rows.bands.map(row => columns.bands.map(column => fill(items, Region { row, column })))
-  Chart { items, rows, columns, cells }
+  Sheet { items, rows, columns, cells }
 }
 
 // The harm to rule out: staff find a customer's row and column by their printed headings, and fetch
 // gear that doesn't fit, that the shop doesn't have, or that they've just found to be out.
-pub proof fn staff_can_trust_it(chart: Chart, r: Size, c: Size, customer: Person) {
-  require r < chart.rows.bands.size and c < chart.columns.bands.size
-  require wording.names(chart.rows.scale, chart.rows.headings()[r], customer.row)
-  require wording.names(chart.columns.scale, chart.columns.headings()[c], customer.column)
+pub proof fn staff_can_trust_it(sheet: Sheet, r: Size, c: Size, customer: Person) {
+  require r < sheet.rows.bands.size and c < sheet.columns.bands.size
+  require wording.names(sheet.rows.scale, sheet.rows.headings()[r], customer.row)
+  require wording.names(sheet.columns.scale, sheet.columns.headings()[c], customer.column)
 
-  spec cell = chart.cells[r][c]
+  spec cell = sheet.cells[r][c]
   claim every choice in [cell.first, cell.fallback] {
     if choice is some(at) {
-      chart.items[at].fit.has(customer) and chart.items[at].owned >= 1
+      sheet.items[at].fit.has(customer) and sheet.items[at].owned >= 1
     }
   }
 
