@@ -1,5 +1,5 @@
 // A chart's rows, or its columns.
-import ./region { Span }
+import ./region { Amount, Span }
 import ./scale { Scale }
 import ./wording
 
@@ -25,14 +25,18 @@ pub type Axis { pub readonly scale: Scale, pub readonly bands: List<Span> }
   // Every line is on a whole step, so a band's heading needs no rounding.
   claim every band in @bands { band.low % @scale.step == 0 }
   claim every i in 0..@bands.size - 1 { (@bands[i].high + 1) % @scale.step == 0 }
-  claim @bands[@bands.size - 1].high % @scale.step == 0
+  claim @high() % @scale.step == 0 or (@high() + 1) % @scale.step == 0
+
+pub fn Axis.low(self) -> Amount { @bands[0].low }
+
+pub fn Axis.high(self) -> Amount { @bands[@bands.size - 1].high }
 
 // Someone who's exactly on a line belongs to the band that begins there. The far edge has no such
-// band, so it belongs to the last one.
-pub fn Axis.new(scale: Scale, lines: Lines) -> Axis {
+// band, so it belongs to the last one, unless another sheet begins there and it `ends_under`.
+pub fn Axis.new(scale: Scale, lines: Lines, ends_under: Bool = false) -> Axis {
   claim result.scale == scale and result.bands.size == lines.size - 1
   claim every i, band in result.bands { band.low == lines[i] * scale.step }
-  claim result.bands[lines.size - 2].high == lines[lines.size - 1] * scale.step
+  claim result.high() == lines[lines.size - 1] * scale.step - if ends_under { 1 } else { 0 }
 
   last = lines.size - 2
   var bands = List<Span>()
@@ -45,7 +49,8 @@ pub fn Axis.new(scale: Scale, lines: Lines) -> Axis {
     }
 
     end = lines[i + 1] * scale.step
-    bands.push(Span { low: lines[i] * scale.step, high: if i == last { end } else { end - 1 } })
+    high = if i == last and not ends_under { end } else { end - 1 }
+    bands.push(Span { low: lines[i] * scale.step, high })
   }
 
   Axis { scale, bands }

@@ -1,13 +1,14 @@
 // Finds the people whom the stock doesn't fit, and what a chart leaves out by being simple.
-import ./sheet { Cell, Sheet }
+import ./chart { Chart }
 import ./region { Person, Region, everyone, is_in, times_in }
+import ./sheet { Cell }
 import ./stock { Item }
 
 spec fn stock_fits(items: [Item], person: Person) -> Bool {
   any item in items { item.owned > 0 and item.fit.has(person) }
 }
 
-spec fn is_offered(chart: Sheet?, person: Person) -> Bool {
+spec fn is_offered(chart: Chart?, person: Person) -> Bool {
   chart is some(shown) and any row in shown.cells {
     any cell in row { cell.first is not none and cell.region.has(person) }
   }
@@ -20,7 +21,7 @@ pub fn nothing_fits(items: [Item]) -> List<Region> {
   everyone.without(items.filter(item => item.is_in_stock()).map(item => item.fit))
 }
 
-pub fn all_cells(chart: Sheet?) -> List<Cell> {
+pub fn all_cells(chart: Chart?) -> List<Cell> {
   claim every cell: Cell {
     result.has(cell) == (chart is some(shown) and any row in shown.cells { row.has(cell) })
   }
@@ -34,7 +35,7 @@ spec fn filled_count(cell: Cell) -> Int {
 }
 
 // The people who get a first choice.
-pub fn offered(chart: Sheet?) -> List<Region> {
+pub fn offered(chart: Chart?) -> List<Region> {
   claim every person: Person { is_in(result, person) == is_offered(chart, person) }
 
   // Each filled cell is counted once, so the chart's percentage can't be inflated.
@@ -66,7 +67,7 @@ spec fn times_listed(losses: [Loss], person: Person) -> Int {
   losses.count(loss => loss.region.has(person))
 }
 
-pub fn lost(items: [Item], chart: Sheet?) -> List<Loss> {
+pub fn lost(items: [Item], chart: Chart?) -> List<Loss> {
   claim every person: Person {
     is_listed(result, person) == (stock_fits(items, person) and not is_offered(chart, person))
   }
@@ -126,20 +127,20 @@ pub fn partial_fallbacks(items: [Item], cell: Cell) -> List<Size> {
   found
 }
 
-spec fn is_named(chart: Sheet?, at: Int) -> Bool {
+spec fn is_named(chart: Chart?, at: Int) -> Bool {
   chart is some(shown) and any row in shown.cells {
     any cell in row { cell.first == at or cell.fallback == at }
   }
 }
 
-spec fn unnamed_stock(items: [Item], chart: Sheet?, count: Int) -> [Item] {
+spec fn unnamed_stock(items: [Item], chart: Chart?, count: Int) -> [Item] {
   range_list(0, min(count, items.size))
     .filter(at => items[at].owned > 0 and not is_named(chart, at))
     .map(at => items[at])
 }
 
 // Returns the sizes in stock that no cell names, in the file's order.
-pub fn left_off(items: [Item], chart: Sheet?) -> List<Item> {
+pub fn left_off(items: [Item], chart: Chart?) -> List<Item> {
   claim result == unnamed_stock(items, chart, items.size)
 
   var named = Set<Size>(), unnamed = List<Item>()
@@ -177,7 +178,7 @@ fn area(region: Region) -> i128 {
 
 // How much of what the stock fits is on the chart. It's rounded down, so it's only 100 if nobody is
 // lost. Returns none if there's no stock.
-pub fn percent_covered(chart: Sheet?, losses: [Loss]) -> Int? {
+pub fn percent_covered(chart: Chart?, losses: [Loss]) -> Int? {
   spec on_chart = offered(chart).sum(region => head_count(region))
   spec in_all = on_chart + losses.sum(loss => head_count(loss.region))
   claim if result is some(percent) { percent * in_all <= 100 * on_chart < (percent + 1) * in_all }
@@ -194,7 +195,7 @@ pub fn percent_covered(chart: Sheet?, losses: [Loss]) -> Int? {
 
 // The harm to rule out: the manager reads "100%" or "none in stock", and doesn't look at a list
 // that has someone on it. A chart that loses nobody does get its 100%.
-pub proof fn percent_hides_nobody(items: [Item], chart: Sheet?) {
+pub proof fn percent_hides_nobody(items: [Item], chart: Chart?) {
   require if chart is some(shown) { shown.items == items }
 
   spec percent = percent_covered(chart, lost(items, chart))

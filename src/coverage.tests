@@ -1,4 +1,4 @@
-import ./axis { Axis }
+import ./chart { Grid }
 import ./samples { item }
 import ./scale { Scale }
 
@@ -6,8 +6,8 @@ fn words(region: Region) -> Text {
   "{Scale.centimeters.describe(region.row)}, {Scale.kilograms.describe(region.column)}"
 }
 
-fn chart_of(items: [Item], rows: List<Size>, columns: List<Size>) -> Sheet {
-  Sheet(items, Axis(:centimeters, rows), Axis(:kilograms, columns))
+fn chart_of(items: [Item], rows: List<Size>, columns: List<Size>) -> Chart {
+  Chart(items, :centimeters, :kilograms, [Grid { rows, columns }])
 }
 
 test "nothing fits those around the sizes, or between them" {

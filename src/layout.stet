@@ -4,8 +4,8 @@
 // Given the columns, the best rows can be found exactly, and the other way around. So the search
 // takes turns at each until neither improves, and does that from many starts.
 import random
-import ./axis { Axis, Lines }
-import ./sheet { Sheet }
+import ./axis { Lines }
+import ./chart { Chart, Grid }
 import ./region { Span }
 import ./scale { Scale, System }
 import ./stock { Gear, Item }
@@ -253,17 +253,21 @@ spec fn can_be_charted(item: Item, row_scale: Scale, column_scale: Scale) -> Boo
 }
 
 // Returns none if no size in stock fits even the smallest cell.
-pub fn plan(gear: Gear, system: System, limits: Limits) -> Sheet? {
+pub fn plan(gear: Gear, system: System, limits: Limits) -> Chart? {
   claim if result is some(planned) { planned.items == gear.items }
 
-  // The chart keeps to --rows and --columns, and is in this system's units.
+  // Each sheet keeps to --rows and --columns, and is in this system's units.
   claim if result is some(planned) {
-    planned.rows.bands.size <= limits.rows and planned.columns.bands.size <= limits.columns
+    every sheet in planned.sheets {
+      sheet.rows.bands.size <= limits.rows and sheet.columns.bands.size <= limits.columns
+    }
   }
 
   claim if result is some(planned) {
-    planned.rows.scale == gear.row.scale(system)
-      and planned.columns.scale == gear.column.scale(system)
+    every sheet in planned.sheets {
+      sheet.rows.scale == gear.row.scale(system)
+        and sheet.columns.scale == gear.column.scale(system)
+    }
   }
 
   claim (result is not none) == any item in gear.items {
@@ -281,5 +285,5 @@ pub fn plan(gear: Gear, system: System, limits: Limits) -> Sheet? {
 
   if fits.is_empty() { return none }
   best = best_layout(fits, limits)
-  Sheet(gear.items, Axis(row_scale, best.along), Axis(column_scale, best.across))
+  Chart(gear.items, row_scale, column_scale, [Grid { rows: best.along, columns: best.across }])
 }

@@ -62,7 +62,7 @@ fn headings(
   min_gain: MinGain = 0,
 ) -> List<Text> {
   planned = plan(gear, system, Limits { rows, columns, min_gain }) else return []
-  planned.rows.headings() + planned.columns.headings()
+  planned.sheets.flat_map(sheet => sheet.rows.headings() + sheet.columns.headings())
 }
 
 test "a chart has no more lines than it needs" {

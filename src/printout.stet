@@ -1,6 +1,6 @@
 // Turns the stock into the files to print, and a summary for the terminal.
 import markup
-import ./sheet { Sheet }
+import ./chart { Chart }
 import ./coverage { Loss }
 import ./gaps
 import ./layout { Limits }
@@ -8,21 +8,37 @@ import ./page
 import ./rack_tags
 import ./reports
 import ./scale { System }
+import ./sheet { Sheet }
 import ./stock { Gear }
 import ./wall_chart
 
 pub data File { name: Text, contents: Html }
 pub data Printout { files: List<File>, summary: List<Text> }
 
-fn summary(gear: Gear, system: System, chart: Sheet?, losses: [Loss]) -> Text {
+fn shape(sheet: Sheet) -> Text {
+  rows = sheet.rows.bands.size.with_noun("row", "rows")
+  "{rows} by {sheet.columns.bands.size.with_noun("column", "columns")}"
+}
+
+// Returns a line for the chart, and one for each of its sheets if it has several.
+fn summary(gear: Gear, system: System, chart: Chart?, losses: [Loss]) -> List<Text> {
   label = "{gear.name}, {system.name}"
-  percent = coverage.percent_covered(chart, losses) else return "{label}: none in stock"
-  shown = chart else return "{label}: every size's range is too narrow to chart"
-  rows = shown.rows.bands.size.with_noun("row", "rows")
-  columns = shown.columns.bands.size.with_noun("column", "columns")
-  line = "{label}: {rows} by {columns}, covering {percent}% of what the stock fits"
+  percent = coverage.percent_covered(chart, losses) else return ["{label}: none in stock"]
+  shown = chart else return ["{label}: every size's range is too narrow to chart"]
+  var covered = "covering {percent}% of what the stock fits"
   left_off = coverage.left_off(gear.items, chart).size
-  if left_off == 0 { line } else { "{line}, leaving off {left_off.with_noun("size", "sizes")}" }
+  if left_off > 0 {
+    covered += ", leaving off {left_off.with_noun("size", "sizes")}"
+  }
+
+  if shown.sheets is [only] { return ["{label}: {shape(only)}, {covered}"] }
+
+  var lines: List<Text> = ["{label}: {shown.sheets.size} sheets, {covered}"]
+  for at, title in shown.titles() {
+    lines.push("  Sheet {at + 1}, {gear.row.name} {title}: {shape(shown.sheets[at])}")
+  }
+
+  lines
 }
 
 fn file(name: Str, title: Str, edition: Str, sheets: [Html]) -> File {
@@ -54,9 +70,9 @@ pub fn make(stock: [Gear], limits: Limits, close_gaps: Bool, edition: Str) -> Pr
     for gear in charted {
       chart = layout.plan(gear, system, limits)
       losses = coverage.lost(gear.items, chart)
-      sheets.push(wall_chart.sheet(gear, system, chart))
+      sheets.append(wall_chart.sheets(gear, system, chart))
       lost_sheets.push(reports.lost_coverage_sheet(gear, system, chart, losses))
-      lines.push(summary(gear, system, chart, losses))
+      lines.append(summary(gear, system, chart, losses))
     }
 
     files.push(file("charts-{system.name}", "{system.title} fitting charts", edition, sheets))

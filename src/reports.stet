@@ -1,10 +1,11 @@
 // The manager's lists.
 import markup
-import ./sheet { Cell, Sheet }
+import ./chart { Chart }
 import ./coverage { Loss }
 import ./coverage_map
 import ./region { Region }
 import ./scale { System }
+import ./sheet { Cell }
 import ./stock { Gear, Item }
 
 const rounding_note: Html = """
@@ -61,7 +62,7 @@ fn fallback_listing(gear: Gear, system: System, cells: [Cell]) -> Html {
   listing([gear.row.name, gear.column.name, "Sizes that fit part of the box"], rows)
 }
 
-pub fn lost_coverage_sheet(gear: Gear, system: System, chart: Sheet?, losses: [Loss]) -> Html {
+pub fn lost_coverage_sheet(gear: Gear, system: System, chart: Chart?, losses: [Loss]) -> Html {
   overview = match coverage.percent_covered(chart, losses) {
     some(percent) => "The chart covers {percent}% of the measurements that the stock fits."
     none => "Nothing is in stock."

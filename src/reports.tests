@@ -1,5 +1,5 @@
 import html
-import ./axis { Axis }
+import ./chart { Grid }
 import ./samples { item, wetsuits }
 
 // Returns each heading, each table row and each "None." as plain text.
@@ -25,7 +25,7 @@ test "the people nothing fits are listed in both systems" {
 }
 
 fn lost_sheet(items: [Item]) -> Html {
-  chart = Sheet(items, Axis(:centimeters, [170, 180]), Axis(:kilograms, [60, 70]))
+  chart = Chart(items, :centimeters, :kilograms, [Grid { rows: [170, 180], columns: [60, 70] }])
   lost_coverage_sheet(wetsuits(items), :metric, chart, coverage.lost(items, chart))
 }
 

@@ -1,8 +1,9 @@
-// The sheet that hangs at the counter.
+// The sheets that hang at the counter.
 import markup
-import ./sheet { Cell, Sheet }
+import ./chart { Chart }
 import ./page
 import ./scale { System }
+import ./sheet { Cell, Sheet }
 import ./stock { Gear, Item }
 
 fn named(item: Item) -> Html { "{item.model_name()} <b>{item.size}</b>" }
@@ -17,12 +18,12 @@ fn cell_html(cell: Cell, items: [Item], tints: [Text]) -> Html {
   "<td class='{tints[first]}'><div class='first'>{named(items[first])}</div>{fallback}</td>"
 }
 
-fn grid(gear: Gear, chart: Sheet) -> Html {
-  tints = page.tints(chart.items)
-  headings: List<Html> = chart.columns.headings().map(heading => "<th scope='col'>{heading}</th>")
+fn grid(gear: Gear, sheet: Sheet) -> Html {
+  tints = page.tints(sheet.items)
+  headings: List<Html> = sheet.columns.headings().map(heading => "<th scope='col'>{heading}</th>")
   var rows = List<Html>()
-  for at, heading in chart.rows.headings() {
-    cells = chart.cells[at].map(cell => cell_html(cell, chart.items, tints))
+  for at, heading in sheet.rows.headings() {
+    cells = sheet.cells[at].map(cell => cell_html(cell, sheet.items, tints))
     rows.push("<tr><th scope='row'>{heading}</th>{cells}</tr>\n")
   }
 
@@ -37,11 +38,24 @@ fn grid(gear: Gear, chart: Sheet) -> Html {
     """
 }
 
-pub fn sheet(gear: Gear, system: System, chart: Sheet?) -> Html {
-  body: Html = match chart {
-    some(shown) => grid(gear, shown)
-    none => "<p>Nothing in stock can go on this chart. Ask the manager.</p>"
+// Returns what goes on each piece of paper.
+pub fn sheets(gear: Gear, system: System, chart: Chart?) -> List<Html> {
+  name: Html = "{gear.name} <small>{system.title}</small>"
+  shown = chart
+    else return ["<h1>{name}</h1>\n<p>Nothing in stock can go on this chart. Ask the manager.</p>"]
+
+  if shown.sheets is [only] { return ["<h1>{name}</h1>\n{grid(gear, only)}"] }
+  whom = shown.titles().map(title => "{gear.row.name} {title}")
+  var papers = List<Html>()
+  for at, sheet in shown.sheets {
+    var others = List.filled_by(whom.size, other => "Sheet {other + 1}: {whom[other]}")
+    _ = others.remove(at)
+    papers.push("""
+      <h1>{name}<br>Sheet {at + 1} of {whom.size}: {whom[at]}</h1>
+      <p>{others.join(" · ")}</p>
+      {grid(gear, sheet)}
+      """)
   }
 
-  "<h1>{gear.name} <small>{system.title}</small></h1>\n{body}"
+  papers
 }

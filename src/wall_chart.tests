@@ -1,9 +1,9 @@
-import ./axis { Axis }
+import ./chart { Grid }
 import ./samples { item, wetsuits }
 
 fn printed(items: [Item]) -> Text {
-  chart = Sheet(items, Axis(:centimeters, [160, 170, 180]), Axis(:kilograms, [55, 70, 80]))
-  sheet(wetsuits(items), :metric, chart).into_text()
+  lines = Grid { rows: [160, 170, 180], columns: [55, 70, 80] }
+  sheets(wetsuits(items), :metric, Chart(items, :centimeters, :kilograms, [lines]))[0].text()
 }
 
 test "each cell is printed under its own headings" {
@@ -24,7 +24,23 @@ test "a name can't become markup" {
 }
 
 test "gear with no chart still gets a sheet" {
-  expect sheet(wetsuits([]), :customary, none).text()
-    == "<h1>Wetsuits <small>US customary</small></h1>\n"
-      + "<p>Nothing in stock can go on this chart. Ask the manager.</p>"
+  expect sheets(wetsuits([]), :customary, none).map(sheet => copy sheet.text()) == [
+    "<h1>Wetsuits <small>US customary</small></h1>\n"
+      + "<p>Nothing in stock can go on this chart. Ask the manager.</p>",
+  ]
+}
+
+test "each of several sheets says whom it's for, and whom the others are for" {
+  other = Item { ..item("2", 1, "170-190 cm", "55-80 kg"), maker: "Orca", model: "Fin" }
+  items = [item("S", 2, "160-170 cm", "55-80 kg"), other]
+  grids = [160, 170, 180].map(top => Grid { rows: [top, top + 10], columns: [55, 80] })
+  printed_sheets = sheets(wetsuits(items), :metric, Chart(items, :centimeters, :kilograms, grids))
+  expect printed_sheets.size == 3
+  expect printed_sheets[1].text().lines()[..2] == [
+    "<h1>Wetsuits <small>Metric</small><br>Sheet 2 of 3: Height 170 to under 180 cm</h1>",
+    "<p>Sheet 1: Height under 170 cm · Sheet 3: Height 180 cm or more</p>",
+  ]
+
+  // The Orca is the only model on both later sheets, and keeps the second color.
+  expect printed_sheets[1..].all(sheet => sheet.text().contains("<td class='tint1'>"))
 }
