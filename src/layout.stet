@@ -1,33 +1,37 @@
-// Chooses where a chart's lines go. A poor choice here can only leave cells empty, since the sheet
+// Chooses where a sheet's lines go. A poor choice here can only leave cells empty, since the sheet
 // module decides what's in them.
 //
 // Given the columns, the best rows can be found exactly, and the other way around. So the search
 // takes turns at each until neither improves, and does that from many starts.
 import random
 import ./axis { Lines }
-import ./chart { Chart, Grid }
-import ./region { Span }
-import ./scale { Scale, System }
-import ./stock { Gear, Item }
+import ./chart { Grid }
 
 pub type BandCount = Int where it >= 1, "has to be at least 1"
 pub type Percent = Decimal(2)
 pub type MinGain = Percent where 0 <= it <= 100, "has to be from 0 to 100"
 
-// A row or a column has to add more than `min_gain` percent of the best score, or it's just
-// clutter.
+// A row or a column has to add more than `min_gain` percent of its sheet's best score, or it's
+// just clutter.
 pub data Limits { rows: BandCount, columns: BandCount, min_gain: MinGain }
+
+pub spec fn Limits.allow(self, grid: Grid) -> Bool {
+  grid.rows.size - 1 <= @rows and grid.columns.size - 1 <= @columns
+}
+
+// Returns `min_gain` percent of the score, rounded down.
+pub fn Limits.gain_on(self, score: Int) -> Int { score * @min_gain.units / Percent(100).units }
 
 const worth_of_any_size = 200  // See `Choices.worth`.
 
 // A range in whole steps of a scale.
-data Steps { low: Size, high: Size } where low < high
+pub data Steps { low: Size, high: Size } where low < high
 
 // How well a size is stocked, as a percentage of the best-stocked one. 0 stands for no size.
-type Depth = Int where 0 <= it <= 100
+pub type Depth = Int where 0 <= it <= 100
 
 // Whom a size fits. `along` is the measurement whose lines are being chosen.
-data Fit { along: Steps, across: Steps, depth: Depth }
+pub data Fit { along: Steps, across: Steps, depth: Depth }
 
 // The score adds up each cell's area times its `Choices.worth`, less the cost of each band.
 data Layout { along: Lines, across: Lines, score: Int }
@@ -64,7 +68,7 @@ fn Choices.worth(self) -> Int {
 
 // Between two ends of ranges, moving a line changes the score at a steady rate. So a best layout
 // has all its lines on such ends.
-fn candidates(fits: [Fit]) -> List<Size> {
+pub fn candidates(fits: [Fit]) -> List<Size> {
   var ends = Set<Size>()
   for fit in fits { ends.extend([fit.along.low, fit.along.high]) }
   ends.keys().sorted()
@@ -220,70 +224,31 @@ fn search(fits: [Fit], budget: Budget) -> Layout {
   if across_first.beats(along_first) { across_first } else { along_first }
 }
 
-// The rows are `along` in the result. A first search finds what `min_gain` is a percentage of.
-fn best_layout(fits: [Fit], limits: Limits) -> Layout {
+// The fits' `along` is the rows. A first search finds what `min_gain` is a percentage of.
+pub fn best_grid(fits: [Fit], limits: Limits) -> Grid {
+  claim limits.allow(result)
+
   free = Budget { along: limits.rows, across: limits.columns, band_cost: 0 }
   fullest = search(fits, free)
-  band_cost = fullest.score * limits.min_gain.units / Percent(100).units
-  if band_cost == 0 { fullest } else { search(fits, Budget { ..free, band_cost }) }
+  band_cost = limits.gain_on(fullest.score)
+  best = if band_cost == 0 { fullest } else { search(fits, Budget { ..free, band_cost }) }
+  Grid { rows: best.along, columns: best.across }
 }
 
-spec fn holds_step(span: Span, scale: Scale, line: Int) -> Bool {
-  span.low <= line * scale.step and (line + 1) * scale.step <= span.high
-}
-
-spec fn holds_a_step(span: Span, scale: Scale) -> Bool {
-  any line: Size { holds_step(span, scale, line) }
-}
-
-fn whole_steps(span: Span, scale: Scale) -> Steps? {
-  claim (result is not none) == holds_a_step(span, scale)
-
-  low = span.low.ceil_div(scale.step)
-  high = span.high / scale.step
-  prove if low < high { holds_step(span, scale, low) }
-  if low < high { Steps { low, high } } else { none }
-}
-
-// The size is in stock, and fits all of some cell that's one step each way.
-spec fn can_be_charted(item: Item, row_scale: Scale, column_scale: Scale) -> Bool {
-  item.owned > 0
-    and holds_a_step(item.fit.row, row_scale)
-    and holds_a_step(item.fit.column, column_scale)
-}
-
-// Returns none if no size in stock fits even the smallest cell.
-pub fn plan(gear: Gear, system: System, limits: Limits) -> Chart? {
-  claim if result is some(planned) { planned.items == gear.items }
-
-  // Each sheet keeps to --rows and --columns, and is in this system's units.
-  claim if result is some(planned) {
-    every sheet in planned.sheets {
-      sheet.rows.bands.size <= limits.rows and sheet.columns.bands.size <= limits.columns
+// A sheet's score, with nothing taken off for its rows and columns.
+pub fn score(fits: [Fit], grid: Grid) -> Int {
+  var total = 0
+  for row in 1..grid.rows.size {
+    ends = grid.rows[row - 1..row + 1]
+    var scorer = Scorer(grid.columns, ends)
+    for fit in fits {
+      if fit.along.low <= ends[0] and ends[1] <= fit.along.high {
+        scorer.begin(Fit { ..fit, along: Steps { low: ends[0], high: ends[1] } })
+      }
     }
+
+    total += scorer.scores_from(0)[1]
   }
 
-  claim if result is some(planned) {
-    every sheet in planned.sheets {
-      sheet.rows.scale == gear.row.scale(system)
-        and sheet.columns.scale == gear.column.scale(system)
-    }
-  }
-
-  claim (result is not none) == any item in gear.items {
-    can_be_charted(item, gear.row.scale(system), gear.column.scale(system))
-  }
-
-  row_scale = gear.row.scale(system)
-  column_scale = gear.column.scale(system)
-  most_owned = gear.items.map(item => item.owned).max() else return none
-  fits = gear.items.filter(item => item.is_in_stock()).filter_map(item => Fit {
-    along: try whole_steps(item.fit.row, row_scale),
-    across: try whole_steps(item.fit.column, column_scale),
-    depth: (item.owned * 100).ceil_div(most_owned),
-  })
-
-  if fits.is_empty() { return none }
-  best = best_layout(fits, limits)
-  Chart(gear.items, row_scale, column_scale, [Grid { rows: best.along, columns: best.across }])
+  total
 }

@@ -1,4 +1,7 @@
 import ./samples { item, wetsuits }
+import ./scale { System }
+import ./splits
+import ./stock { Gear }
 
 // A slow and obvious score, which looks at every size for every cell.
 fn plain_score(fits: [Fit], along: [Size], across: [Size], band_cost: Int) -> Int {
@@ -52,6 +55,8 @@ test "on small stocks, the search does as well as trying every layout" {
     plain_score(fits, found.along, found.across, budget.band_cost),
     -found.along.size - found.across.size,
   ) == best
+  expect score(fits, Grid { rows: found.along, columns: found.across })
+    == plain_score(fits, found.along, found.across, 0)
 }
 
 fn headings(
@@ -61,7 +66,7 @@ fn headings(
   columns: BandCount,
   min_gain: MinGain = 0,
 ) -> List<Text> {
-  planned = plan(gear, system, Limits { rows, columns, min_gain }) else return []
+  planned = splits.plan(gear, system, Limits { rows, columns, min_gain }, 1) else return []
   planned.sheets.flat_map(sheet => sheet.rows.headings() + sheet.columns.headings())
 }
 

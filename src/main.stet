@@ -1,4 +1,5 @@
-// fitting-charts STOCK FOLDER [--rows N] [--columns N] [--min-gain PERCENT] [--close-gaps]
+// fitting-charts STOCK FOLDER [--rows N] [--columns N] [--sheets N] [--min-gain PERCENT]
+//   [--close-gaps]
 import cli
 import codec
 import io
@@ -7,6 +8,7 @@ import sha256
 import system
 import ./layout { BandCount, Limits, MinGain }
 import ./printout { File }
+import ./splits { SheetCount }
 import ./stock_file
 
 // Makes a rental counter's fitting charts from STOCK, and saves them in FOLDER.
@@ -16,9 +18,10 @@ import ./stock_file
 data Options {
   stock: cli.File,
   folder: cli.File,
-  rows: BandCount = 8,  // the most rows that a chart may have
-  columns: BandCount = 7,  // the most columns that a chart may have
-  min_gain: MinGain = 2,  // drop a row or a column that improves a chart by no more than this
+  rows: BandCount = 8,  // the most rows that a sheet may have
+  columns: BandCount = 7,  // the most columns that a sheet may have
+  sheets: SheetCount = 1,  // the most sheets that a chart may take
+  min_gain: MinGain = 2,  // drop a row, a column or a sheet that adds no more than this
   close_gaps: Bool,  // let a model's sizes meet between whole numbers, as in 16-17 and 18-19 in
 }
 
@@ -35,9 +38,10 @@ fn report(exit_code: u8, message: Str) -> u8 {
 }
 
 // A short code that changes with the stock file or the options.
-fn edition(text: Str, limits: Limits, close_gaps: Bool) -> Text {
+fn edition(text: Str, limits: Limits, sheets: SheetCount, close_gaps: Bool) -> Text {
+  spread = if sheets > 1 { "--sheets {sheets} " } else { "" }
   flag = if close_gaps { "--close-gaps " } else { "" }
-  codec.hex(sha256.sha256("{flag}{limits} {text}")[..3])
+  codec.hex(sha256.sha256("{spread}{flag}{limits} {text}")[..3])
 }
 
 fn would_replace(stock: Path, folder: Path, files: [File]) -> Bool {
@@ -65,7 +69,7 @@ fn main() -> u8 {
 
   // The pages are made from the stock as it was read, and gaps are closed just when that's asked
   // for.
-  claim before printout.make(stock, _, close_gaps, _) {
+  claim before printout.make(stock, _, _, close_gaps, _) {
     any stock_file.parse(_) returned parsed { stock == parsed }
       and any cli.read<Options>(_, _, _, _, _) returned asked { close_gaps == asked.close_gaps }
   }
@@ -86,7 +90,8 @@ fn main() -> u8 {
   }
 
   limits = Limits { rows: options.rows, columns: options.columns, min_gain: options.min_gain }
-  made = printout.make(stock, limits, options.close_gaps, edition(text, limits, options.close_gaps))
+  code = edition(text, limits, options.sheets, options.close_gaps)
+  made = printout.make(stock, limits, options.sheets, options.close_gaps, code)
   folder = options.folder.path()
   {
     if would_replace(options.stock.path(), folder, made.files) {

@@ -56,7 +56,7 @@ test "it saves every page, and sums up the charts" with scenarios {
 test "the options limit a chart's size, and change its edition" with scenarios {
   with_tool(() => {
     limits = Limits { rows: 8, columns: 7, min_gain: 2 }
-    footer = "<footer>Edition {edition(two_suits, limits, close_gaps: false)}</footer>"
+    footer = "<footer>Edition {edition(two_suits, limits, sheets: 1, close_gaps: false)}</footer>"
     _ = run_command("stock.csv out")
     expect page_text("charts-metric").contains(footer)
     expect run_command("stock.csv out --rows 2 --columns 1").stdout
@@ -192,6 +192,121 @@ test "a chart's line counts the sizes in stock that it leaves off" with scenario
   })
 }
 
+test "each kind of gear is split separately" with scenarios {
+  with_tool(() => {
+    write_stock([
+      "Wetsuits,Tidewell,Breaker,One,10,150-200 cm,45-110 kg",
+      "Wetsuits,Tidewell,Minnow,6,10,110-120 cm,18-24 kg",
+      "Wetsuits,Tidewell,Minnow,8,10,120-130 cm,24-28 kg",
+      "Wetsuits,Tidewell,Minnow,10,0,130-140 cm,28-34 kg",
+      "Vests,Nordhav,Bob,S,4,150-190 cm,40-59 kg",
+      "Vests,Nordhav,Bob,M,4,150-190 cm,60-80 kg",
+    ])
+    expect run_command("stock.csv out --sheets 3") == success([
+      "Wetsuits, metric: 2 sheets, covering 99% of what the stock fits",
+      "  Sheet 1, Height under 150 cm: 2 rows by 2 columns",
+      "  Sheet 2, Height 150 cm or more: 1 row by 1 column",
+      "Vests, metric: 1 row by 3 columns, covering 99% of what the stock fits",
+      "Wetsuits, customary: 2 sheets, covering 95% of what the stock fits",
+      `  Sheet 1, Height under 4'11.5": 3 rows by 3 columns`,
+      `  Sheet 2, Height 4'11.5" or more: 1 row by 1 column`,
+      "Vests, customary: 1 row by 3 columns, covering 93% of what the stock fits",
+      "Vests: some sizes leave gaps between whole numbers; see --close-gaps",
+    ])
+  })
+}
+
+test "a last row that reaches the split says under" with scenarios {
+  with_tool(() => {
+    write_stock([
+      "Wetsuits,Tidewell,Breaker,XS,3,150-163 cm,45-56 kg",
+      "Wetsuits,Tidewell,Breaker,S,6,160-172 cm,55-68 kg",
+      "Wetsuits,Tidewell,Breaker,M,10,170-181 cm,67-79 kg",
+      "Wetsuits,Tidewell,Breaker,L,8,179-190 cm,78-92 kg",
+    ])
+    expect run_command("stock.csv out --sheets 2 --rows 2 --columns 2") == success([
+      "Wetsuits, metric: 2 sheets, covering 84% of what the stock fits",
+      "  Sheet 1, Height under 172 cm: 2 rows by 2 columns",
+      "  Sheet 2, Height 172 cm or more: 2 rows by 2 columns",
+      "Wetsuits, customary: 2 sheets, covering 77% of what the stock fits",
+      `  Sheet 1, Height under 5'7": 2 rows by 2 columns`,
+      `  Sheet 2, Height 5'7" or more: 2 rows by 2 columns`,
+    ])
+    [_, first, second] =
+      page_text("charts-metric").split_text("<section>").list() else panic("two sheets")
+    expect first.contains("Sheet 1 of 2") and first.contains(">160 to under 172 cm<")
+    expect second.contains("Sheet 2 of 2") and second.contains("<footer>Edition ")
+  })
+}
+
+test "gaps are closed before a chart is split" with scenarios {
+  with_tool(() => {
+    write_file("stock.csv", packs)
+    expect run_command("stock.csv out --sheets 3 --rows 1 --columns 1 --close-gaps") == success([
+      "Packs, metric: 3 sheets, covering 72% of what the stock fits",
+      "  Sheet 1, Torso under 45 cm: 1 row by 1 column",
+      "  Sheet 2, Torso 45 to under 50 cm: 1 row by 1 column",
+      "  Sheet 3, Torso 50 cm or more: 1 row by 1 column",
+      "Packs, customary: 3 sheets, covering 99% of what the stock fits",
+      "  Sheet 1, Torso under 17.5 in: 1 row by 1 column",
+      "  Sheet 2, Torso 17.5 to under 19.5 in: 1 row by 1 column",
+      "  Sheet 3, Torso 19.5 in or more: 1 row by 1 column",
+    ])
+  })
+}
+
+test "a further sheet has to gain more than the minimum" with scenarios {
+  with_tool(() => {
+    write_stock([
+      "Wetsuits,Tidewell,Breaker,S,5,150-170 cm,50-80 kg",
+      "Wetsuits,Tidewell,Breaker,M,5,170-190 cm,50-81 kg",
+    ])
+    expect run_command("stock.csv out --sheets 2 --columns 1") == success([
+      "Wetsuits, metric: 2 rows by 1 column, covering 98% of what the stock fits",
+      "Wetsuits, customary: 3 rows by 1 column, covering 89% of what the stock fits",
+    ])
+    expect run_command("stock.csv out --sheets 2 --columns 1 --min-gain 1") == success([
+      "Wetsuits, metric: 2 sheets, covering 100% of what the stock fits",
+      "  Sheet 1, Height under 170 cm: 1 row by 1 column",
+      "  Sheet 2, Height 170 cm or more: 1 row by 1 column",
+      "Wetsuits, customary: 2 sheets, covering 90% of what the stock fits",
+      `  Sheet 1, Height under 5'7": 1 row by 1 column`,
+      `  Sheet 2, Height 5'7" or more: 1 row by 1 column`,
+    ])
+  })
+}
+
+test "the sheets that are allowed go where they score most" with scenarios {
+  with_tool(() => {
+    write_file(
+      "stock.csv",
+      "gear,maker,model,size,owned,Weight with pack,Boot length\n"
+        + "Snowshoes,Nordhav,Drift,Kids,5,15-30 kg,18-23 cm\n"
+        + "Snowshoes,Nordhav,Drift,22,8,35-65 kg,23-29 cm\n"
+        + "Snowshoes,Nordhav,Drift,30,7,75-115 kg,29-36 cm\n",
+    )
+    expect run_command("stock.csv out --sheets 2 --rows 1 --columns 1") == success([
+      "Snowshoes, metric: 2 sheets, covering 85% of what the stock fits, leaving off 1 size",
+      "  Sheet 1, Weight with pack under 75 kg: 1 row by 1 column",
+      "  Sheet 2, Weight with pack 75 kg or more: 1 row by 1 column",
+      "Snowshoes, customary: 2 sheets, covering 67% of what the stock fits, leaving off 1 size",
+      "  Sheet 1, Weight with pack under 166 lb: 1 row by 1 column",
+      "  Sheet 2, Weight with pack 166 lb or more: 1 row by 1 column",
+    ])
+  })
+}
+
+test "--sheets changes the edition only if it's above 1" with scenarios {
+  with_tool(() => {
+    _ = run_command("stock.csv out")
+    before = page_names.map(name => page_text(name))
+    _ = run_command("stock.csv out --sheets 1")
+    expect page_names.map(name => page_text(name)) == before
+    _ = run_command("stock.csv out --sheets 2")
+    for at, name in page_names { expect page_text(name) != before[at] }
+  })
+}
+
 test "gear that can't be charted says why" with scenarios {
   with_tool(() => {
     write_file(
@@ -220,6 +335,7 @@ test "a wrong command line exits with 2" with scenarios {
     expect run_command("missing.csv out") == failure(2, "missing.csv: no such file or folder")
     expect run_command("stock.csv").exit_code == 2
     expect run_command("stock.csv out --rows 0").exit_code == 2
+    expect run_command("stock.csv out --sheets {each(0, -1)}").exit_code == 2
     expect run_command("stock.csv out --min-gain 101").exit_code == 2
   })
 }

@@ -9,6 +9,7 @@ import ./rack_tags
 import ./reports
 import ./scale { System }
 import ./sheet { Sheet }
+import ./splits { SheetCount }
 import ./stock { Gear }
 import ./wall_chart
 
@@ -51,12 +52,18 @@ spec fn is_charted(gear: Gear, stock: [Gear], close_gaps: Bool) -> Bool {
   }
 }
 
-pub fn make(stock: [Gear], limits: Limits, close_gaps: Bool, edition: Str) -> Printout {
+pub fn make(
+  stock: [Gear],
+  limits: Limits,
+  most_sheets: SheetCount,
+  close_gaps: Bool,
+  edition: Str,
+) -> Printout {
   // The rack tags always get the makers' own ranges.
   claim before rack_tags.sheet(gear, _) { stock.has(gear) }
 
   // The charts and the lists get the closed ranges with the option, and the makers' own without it.
-  claim before layout.plan(gear, _, _) { is_charted(gear, stock, close_gaps) }
+  claim before splits.plan(gear, _, _, _) { is_charted(gear, stock, close_gaps) }
   claim before reports.nothing_fits_sheet(gear) { is_charted(gear, stock, close_gaps) }
   claim before reports.lost_coverage_sheet(gear, _, _, _) { is_charted(gear, stock, close_gaps) }
   claim before coverage.lost(items, _) {
@@ -68,7 +75,7 @@ pub fn make(stock: [Gear], limits: Limits, close_gaps: Bool, edition: Str) -> Pr
   for system in System.all {
     var sheets = List<Html>()
     for gear in charted {
-      chart = layout.plan(gear, system, limits)
+      chart = splits.plan(gear, system, limits, most_sheets)
       losses = coverage.lost(gear.items, chart)
       sheets.append(wall_chart.sheets(gear, system, chart))
       lost_sheets.push(reports.lost_coverage_sheet(gear, system, chart, losses))
