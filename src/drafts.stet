@@ -29,7 +29,7 @@ fn clipped(fits: [Fit], part: Steps) -> List<Fit> {
 }
 
 // Returns none if no size fits anyone in the part.
-fn Drafts.draft(edit self, part: Steps) -> Draft? {
+pub fn Drafts.draft(edit self, part: Steps) -> Draft? {
   if @known.get(part) is some(draft) { return draft }
   fits = clipped(@fits, part)
   draft: Draft? = if fits.is_empty() {
@@ -41,6 +41,12 @@ fn Drafts.draft(edit self, part: Steps) -> Draft? {
 
   @known[part] = draft
   draft
+}
+
+// A sheet whose one box is just the size's own ranges.
+pub fn Drafts.one_box(self, fit: Fit) -> Draft {
+  grid = Grid { rows: [fit.along.low, fit.along.high], columns: [fit.across.low, fit.across.high] }
+  Draft { part: fit.along, grid, score: layout.score(@fits, grid) }
 }
 
 // The best way to reach a cut with some number of sheets, and the part that the last is for.

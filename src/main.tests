@@ -192,6 +192,24 @@ test "a chart's line counts the sizes in stock that it leaves off" with scenario
   })
 }
 
+test "a size that's clear of the other sheets gets one of its own" with scenarios {
+  with_tool(() => {
+    write_stock([
+      "Wetsuits,Tidewell,Breaker,One,10,150-200 cm,45-110 kg",
+      "Wetsuits,Tidewell,Minnow,6,10,110-120 cm,18-24 kg",
+    ])
+    expect run_command("stock.csv out --sheets 5") == success([
+      "Wetsuits, metric: 2 sheets, covering 100% of what the stock fits",
+      "  Sheet 1, Height under 150 cm: 1 row by 1 column",
+      "  Sheet 2, Height 150 cm or more: 1 row by 1 column",
+      "Wetsuits, customary: 2 sheets, covering 95% of what the stock fits",
+      `  Sheet 1, Height under 4'11.5": 1 row by 1 column`,
+      `  Sheet 2, Height 4'11.5" or more: 1 row by 1 column`,
+    ])
+    expect page_text("charts-metric").contains(">110 to 120 cm<")
+  })
+}
+
 test "each kind of gear is split separately" with scenarios {
   with_tool(() => {
     write_stock([

@@ -4,6 +4,7 @@ import ./drafts { Draft, Drafts, total_score }
 import ./layout { Fit, Limits, Steps }
 import ./region { Span }
 import ./scale { Scale, System }
+import ./spare_sheets { Sizes }
 import ./stock { Gear, Item }
 
 pub type SheetCount = Int where it >= 1, "has to be at least 1"
@@ -30,6 +31,17 @@ spec fn can_be_charted(item: Item, row_scale: Scale, column_scale: Scale) -> Boo
   item.owned > 0
     and holds_a_step(item.fit.row, row_scale)
     and holds_a_step(item.fit.column, column_scale)
+}
+
+fn fit_of(item: Item, row_scale: Scale, column_scale: Scale, most_owned: Size) -> Fit? {
+  claim (result is not none) == can_be_charted(item, row_scale, column_scale)
+
+  if not item.is_in_stock() { return none }
+  Fit {
+    along: try whole_steps(item.fit.row, row_scale),
+    across: try whole_steps(item.fit.column, column_scale),
+    depth: (item.owned * 100).ceil_div(most_owned),
+  }
 }
 
 // A further sheet has to raise the score by more than the minimum gain. Some sizes only gain from a
@@ -76,14 +88,12 @@ pub fn plan(gear: Gear, system: System, limits: Limits, most_sheets: SheetCount)
   row_scale = gear.row.scale(system)
   column_scale = gear.column.scale(system)
   most_owned = gear.items.map(item => item.owned).max() else return none
-  fits = gear.items.filter(item => item.is_in_stock()).filter_map(item => Fit {
-    along: try whole_steps(item.fit.row, row_scale),
-    across: try whole_steps(item.fit.column, column_scale),
-    depth: (item.owned * 100).ceil_div(most_owned),
-  })
+  fits = gear.items.map(item => fit_of(item, row_scale, column_scale, most_owned))
+  if fits.all(fit => fit is none) { return none }
 
-  if fits.is_empty() { return none }
-  var drafts = Drafts(fits, limits)
-  chosen = by_gain(edit drafts, most_sheets)
+  var drafts = Drafts(fits.filter_map(fit => fit), limits)
+  sizes = Sizes { items: gear.items, fits, row_scale, column_scale }
+  gainful = by_gain(edit drafts, most_sheets)
+  chosen = spare_sheets.add(sizes, edit drafts, gainful, most_sheets)
   Chart(gear.items, row_scale, column_scale, chosen.map(draft => draft.grid))
 }

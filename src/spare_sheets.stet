@@ -1,0 +1,101 @@
+// Gives the sheets that a chart has to spare to stranded sizes, however little they add to its
+// score. A size is stranded if its whole range is clear of the chart's rows, or only touches them.
+import ./chart { Chart }
+import ./drafts { Draft, Drafts }
+import ./layout { Fit, Steps }
+import ./region { Span, unlimited }
+import ./scale { Scale }
+import ./stock { Item }
+
+// `fits` has each item in whole steps, or none if it can't go on a chart.
+pub data Sizes { items: [Item], fits: [Fit?], row_scale: Scale, column_scale: Scale }
+
+// Returns the stretches below, between and above the sheets' rows.
+fn Sizes.openings(self, chart: [Draft]) -> List<Steps> {
+  lows = [Size(0)] + chart.map(draft => draft.grid.bottom())
+  highs = chart.map(draft => draft.grid.top()) + [Size(unlimited / @row_scale.step)]
+  var openings = List<Steps>()
+  for at, low in lows {
+    if low < highs[at] { openings.push(Steps { low, high: highs[at] }) }
+  }
+
+  openings
+}
+
+// Returns the positions of the sizes that are stranded there. It goes by their exact ranges.
+fn Sizes.stranded_in(self, opening: Steps) -> List<Size> {
+  clear = Span { low: opening.low * @row_scale.step, high: opening.high * @row_scale.step }
+  var stranded = List<Size>()
+  for at, item in @items {
+    if @fits[at] is not none and clear.covers(item.fit.row) { stranded.push(at) }
+  }
+
+  stranded
+}
+
+// Returns those of the wanted sizes that some box names.
+fn Sizes.named(self, wanted: [Size], chart: [Draft]) -> Set<Size> {
+  cells = Chart(@items, @row_scale, @column_scale, chart.map(draft => draft.grid)).cells.flatten()
+  Set.of(wanted.filter(at => cells.any(cell => cell.first == at or cell.fallback == at)))
+}
+
+// Returns a sheet for the opening that names a size that's stranded there. The opening's best sheet
+// may not, since other sizes can reach into it. Then a size gets a sheet to itself.
+fn Sizes.sheet_for(self, edit drafts: Drafts, opening: Steps) -> Draft? {
+  stranded = @stranded_in(opening)
+  if stranded.is_empty() { return none }
+  if drafts.draft(opening) is some(best) and @named(stranded, [best]).size > 0 { return best }
+  stranded
+    .filter_map(at => drafts.one_box(try @fits[at]))
+    .sorted_by(own => -own.score)
+    .first_where(own => @named(stranded, [own]).size > 0)
+}
+
+// Lays a sheet out again if it gives up some of its part to `added`, since its minimum gain then
+// goes by a lower score. But that mustn't cost a wanted size its place.
+fn Sizes.make_room(self, edit drafts: Drafts, draft: Draft, added: Draft, wanted: [Size]) -> Draft {
+  part = if draft.grid.top() < added.grid.top() {
+    Steps { ..draft.part, high: min(draft.part.high, added.part.low) }
+  } else {
+    Steps { ..draft.part, low: max(draft.part.low, added.part.high) }
+  }
+
+  if part != draft.part
+      and drafts.draft(part) is some(again)
+      and @named(wanted, [again]).has_all(@named(wanted, [draft])) {
+    return again
+  }
+
+  Draft { ..draft, part }
+}
+
+pub fn add(
+  sizes: Sizes,
+  edit drafts: Drafts,
+  take chosen: List<Draft>,
+  most_sheets: Int,
+) -> List<Draft> {
+  if chosen.size >= most_sheets { return chosen }
+  wanted = sizes.openings(chosen).flat_map(opening => sizes.stranded_in(opening))
+  if wanted.is_empty() { return chosen }
+
+  // The best chart with one more sheet may name a stranded size already.
+  var chart = chosen
+  if drafts.best_chart(chart.size + 1) is some(next) and sizes.named(wanted, next).size > 0 {
+    chart = next
+  }
+
+  var offers = Map<Steps, Draft?>()
+  while chart.size < most_sheets {
+    added = sizes.openings(chart)
+        .filter_map(
+          opening => offers.get_or_insert_by(opening, () => sizes.sheet_for(edit drafts, opening))
+        )
+        .max_by(draft => draft.score)
+      else break
+    chart = chart.map(draft => sizes.make_room(edit drafts, draft, added, wanted))
+    chart.insert(chart.count(draft => draft.grid.top() < added.grid.top()), added)
+  }
+
+  chart
+}
