@@ -1,7 +1,19 @@
 // Finds the best splits for a given number of sheets, by drafting sheets for many parts of the
-// rows' measurement and piecing the best together.
+// rows' measurement and piecing the best together. A poor choice here can only cost coverage.
+//
+// There isn't time for a full search of every part. So each begins as a rough draft, and only those
+// that look best are finished. The work is counted and not timed, so the result is repeatable.
 import ./chart { Grid }
 import ./layout { Fit, Limits, Steps }
+
+// Work is counted as in `climb_work`. This much takes about a hundredth of a second.
+const work_per_size = 200_000
+
+// Past this many sizes, more work would only keep the manager waiting.
+const most_sizes_counted = 500
+
+const rough_starts = 3
+const rough_climb_work = 30_000  // That's enough for all of a real shop's sizes.
 
 // A sheet that's laid out for just what the sizes fit within `part`. Its rows may stop short of
 // that.
@@ -13,34 +25,87 @@ pub type Drafts {
   fits: List<Fit>,
   pub readonly limits: Limits,
   cuts: List<Size>,  // Splits fall on the ends of ranges, as lines do.
-  known: Map<Steps, Draft?>,
+  known: Map<Steps, Draft?> = Map(),
+  finished: Set<Steps> = Set(),
+  work_done: Int = 0,
 }
 
 pub fn Drafts.new(fits: [Fit], limits: Limits) -> Drafts {
-  Drafts { fits, limits, cuts: layout.candidates(fits), known: Map() }
+  Drafts { fits, limits, cuts: layout.candidates(fits) }
 }
 
-fn clipped(fits: [Fit], part: Steps) -> List<Fit> {
-  fits.filter_map(fit => {
-    low = max(fit.along.low, part.low)
-    high = min(fit.along.high, part.high)
-    if low < high { Fit { ..fit, along: Steps { low, high } } } else { none }
-  })
+fn Drafts.allowance(self) -> Int { work_per_size * min(@fits.size, most_sizes_counted) }
+
+fn Drafts.work_left(self) -> Int { max(@allowance() - @work_done, 0) }
+
+// The part between two of the cuts.
+fn Drafts.between(self, from: Size, to: Size) -> Steps {
+  Steps { low: @cuts[from], high: @cuts[to] }
 }
 
-// Returns none if no size fits anyone in the part.
-pub fn Drafts.draft(edit self, part: Steps) -> Draft? {
-  if @known.get(part) is some(draft) { return draft }
-  fits = clipped(@fits, part)
-  draft: Draft? = if fits.is_empty() {
-    none
-  } else {
-    grid = layout.best_grid(fits, @limits)
-    Draft { part, grid, score: layout.score(fits, grid) }
+fn Drafts.whole(self) -> Steps { @between(0, @cuts.size - 1) }
+
+// Returns the position of the cut that's at this line.
+fn Drafts.cut_at(self, line: Size) -> Size { @cuts.partition_point(cut => cut < line) }
+
+fn overlap(a: Steps, b: Steps) -> Steps? {
+  low = max(a.low, b.low)
+  high = min(a.high, b.high)
+  if low < high { Steps { low, high } } else { none }
+}
+
+// About how long one climb takes, which is mostly down to the number of different range ends.
+fn climb_work(fits: [Fit]) -> Int { (layout.candidate_count(fits) + 12).pow(2) + 40 * fits.size }
+
+// Returns as many of the best-scoring sizes as can be climbed with this much work.
+fn affordable(fits: [Fit], work: Int) -> List<Fit> {
+  ranked = fits.sorted_by(fit => -fit.score_alone())
+  var count = 32
+  while count < ranked.size and climb_work(ranked.first_items(count + count / 2)) <= work {
+    count += count / 2
   }
 
-  @known[part] = draft
-  draft
+  copy ranked.first_items(count)
+}
+
+// Spends about `work`, but no less than a rough draft takes. A sheet has to have a filled box.
+fn Drafts.lay_out(edit self, part: Steps, work: Int) -> Draft? {
+  fits = @fits.filter_map(fit => Fit { ..fit, along: try overlap(fit.along, part) })
+  if fits.is_empty() { return none }
+  searched = affordable(fits, max(work / 8, rough_climb_work))
+  starts = (work / climb_work(searched)).clamp(rough_starts, layout.most_starts)
+  @work_done += (starts + 2) * climb_work(searched)
+  grid = layout.best_grid(searched, @limits, starts)
+  score = layout.score(fits, grid)
+  if score > 0 { Draft { part, grid, score } } else { none }
+}
+
+// Returns the part's score, by a rough draft unless there's a finished one.
+fn Drafts.estimate(edit self, part: Steps) -> Int {
+  if not @known.has(part) {
+    draft = @lay_out(part, 0)
+    @known[part] = draft
+  }
+
+  if @known.get(part) is some(some(draft)) { draft.score } else { 0 }
+}
+
+// Returns none if no size fits anyone in the stretch. Each takes a share of the work that's left.
+pub fn Drafts.finish(edit self, stretch: Steps) -> Draft? {
+  part = try overlap(stretch, @whole())
+  if not @finished.has(part) {
+    draft = @lay_out(part, @work_left() / 12)
+    @known[part] = draft
+    @finished.add(part)
+  }
+
+  try @known.get(part)
+}
+
+// The whole chart on one sheet, which always gets the full search.
+pub fn Drafts.one_sheet(self) -> Draft {
+  grid = layout.best_grid(@fits, @limits, layout.most_starts)
+  Draft { part: @whole(), grid, score: layout.score(@fits, grid) }
 }
 
 // A sheet whose one box is just the size's own ranges.
@@ -49,50 +114,93 @@ pub fn Drafts.one_box(self, fit: Fit) -> Draft {
   Draft { part: fit.along, grid, score: layout.score(@fits, grid) }
 }
 
-// The best way to reach a cut with some number of sheets, and the part that the last is for.
-data Route { score: Int, bands: Int, last: Steps }
-
-// Returns the best chart that the drafts so far can make. Of equally good ones, it has the fewest
-// rows and columns.
-fn Drafts.pieced_together(self, count: Size) -> List<Draft>? {
-  whole = Steps { low: @cuts[0], high: @cuts[@cuts.size - 1] }
-  var routes = List.filled(count + 1, List<Route?>.filled(whole.high + 1, none))
-  routes[0][whole.low] = Route { score: 0, bands: 0, last: whole }
-  for sheets in 0..count {
-    for part, known in @known {
-      before = routes[sheets][part.low] else continue
-      draft = known else continue
-      score = before.score + draft.score
-      bands = before.bands + draft.grid.rows.size + draft.grid.columns.size - 2
-      if routes[sheets + 1][part.high] is some(best)
-          and (best.score, -best.bands) >= (score, -bands) {
-        continue
+// Drafts the part between every two cuts. If that would be too much work, it takes evenly spaced
+// ones. Each halving of the spacing takes three times the work so far.
+fn Drafts.survey(edit self) {
+  last = @cuts.size - 1
+  var spacing = 1
+  while spacing < last { spacing *= 2 }
+  while spacing > 1 and @work_done < @allowance() / 5 {
+    spacing /= 2
+    for from in 0..last by spacing {
+      for to in from + spacing..last + spacing by spacing {
+        _ = @estimate(@between(from, min(to, last)))
       }
+    }
+  }
+}
 
-      routes[sheets + 1][part.high] = Route { score, bands, last: part }
+// Looks for the best split between two cuts, by ever smaller moves from `start`.
+fn Drafts.try_splits(edit self, from: Size, start: Size, to: Size) {
+  var best = start, move = to - from
+  while move > 1 {
+    move = if @work_left() > 0 { move.ceil_div(2) } else { 0 }
+    best = [best, best - move, best + move]
+        .filter(cut => from < cut < to)
+        .max_by(cut => @estimate(@between(from, cut)) + @estimate(@between(cut, to)))
+      else return
+  }
+}
+
+// The best way to reach a cut with some number of sheets, and where the last of them begins.
+data Route { score: Int, bands: Int, previous: Size }
+
+fn Route.beats(self, other: Route) -> Bool { (@score, -@bands) > (other.score, -other.bands) }
+
+// Returns the cuts of the best chart that the drafts so far can make, including its two ends. Of
+// equally good ones, it has the fewest rows and columns.
+fn Drafts.pieced_together(self, count: Size) -> List<Size>? {
+  var hops = List<(Size, Route)>()
+  for part, known in @known {
+    draft = known else continue
+    bands = draft.grid.rows.size + draft.grid.columns.size - 2
+    hop = Route { score: draft.score, bands, previous: @cut_at(part.low) }
+    hops.push((@cut_at(part.high), hop))
+  }
+
+  var routes = List.filled(count + 1, List<Route?>.filled(@cuts.size, none))
+  routes[0][0] = Route { score: 0, bands: 0, previous: 0 }
+  for sheets in 0..count {
+    for (to, hop) in hops {
+      before = routes[sheets][hop.previous] else continue
+      route = Route { ..hop, score: before.score + hop.score, bands: before.bands + hop.bands }
+      if routes[sheets + 1][to] is some(best) and not route.beats(best) { continue }
+      routes[sheets + 1][to] = route
     }
   }
 
-  var chart = List<Draft>(), at = whole.high
+  var cuts: List<Size> = [@cuts.size - 1]
   for sheets in reverse 1..=count {
-    part = (try routes[sheets][at]).last
-    chart.push(try try @known.get(part))
-    at = part.low
+    cuts.push((try routes[sheets][cuts[cuts.size - 1]]).previous)
   }
 
-  chart.reversed()
+  cuts.reversed()
 }
 
-// Returns none if the stock can't fill that many sheets.
-pub fn Drafts.best_chart(edit self, count: Size) -> List<Draft>? {
-  cuts = copy @cuts
-  if count == 1 {
-    return [try @draft(Steps { low: cuts[0], high: cuts[cuts.size - 1] })]
+// Moves each split while that helps, and then finishes the sheets. Either may change which chart is
+// best, so it goes on until the best is a finished one.
+fn Drafts.settle(edit self, count: Size) -> List<Size>? {
+  loop {
+    cuts = try @pieced_together(count)
+    before = (@known.size, @finished.size)
+    for at in 1..count { @try_splits(cuts[at - 1], cuts[at], cuts[at + 1]) }
+    if @known.size > before.0 { continue }
+    for at in 0..count { _ = @finish(@between(cuts[at], cuts[at + 1])) }
+    if @finished.size == before.1 { return cuts }
+  }
+}
+
+// Returns the best chart with one more sheet than `fewer`, or none if the stock can't fill them.
+pub fn Drafts.one_more(edit self, fewer: [Draft]) -> List<Draft>? {
+  if @known.is_empty() { @survey() }
+  for draft in fewer {
+    from = @cut_at(draft.part.low)
+    to = @cut_at(draft.part.high)
+    @try_splits(from, (from + to) / 2, to)
   }
 
-  for at, high in cuts {
-    for low in cuts[..at] { _ = @draft(Steps { low, high }) }
-  }
-
-  @pieced_together(count)
+  cuts = try @settle(fewer.size + 1)
+  var chart = List<Draft>()
+  for at in 1..cuts.size { chart.push(try @finish(@between(cuts[at - 1], cuts[at]))) }
+  chart
 }

@@ -22,6 +22,8 @@ pub spec fn Limits.allow(self, grid: Grid) -> Bool {
 // Returns `min_gain` percent of the score, rounded down.
 pub fn Limits.gain_on(self, score: Int) -> Int { score * @min_gain.units / Percent(100).units }
 
+pub const most_starts = 100
+
 const worth_of_any_size = 200  // See `Choices.worth`.
 
 // A range in whole steps of a scale.
@@ -36,7 +38,7 @@ pub data Fit { along: Steps, across: Steps, depth: Depth }
 // The score adds up each cell's area times its `Choices.worth`, less the cost of each band.
 data Layout { along: Lines, across: Lines, score: Int }
 
-data Budget { along: BandCount, across: BandCount, band_cost: Int }
+data Budget { along: BandCount, across: BandCount, band_cost: Int, starts: Int = most_starts }
 
 spec fn Layout.is_within(self, budget: Budget) -> Bool {
   @along.size - 1 <= budget.along and @across.size - 1 <= budget.across
@@ -66,12 +68,20 @@ fn Choices.worth(self) -> Int {
   if @first == 0 { 0 } else { worth_of_any_size + @first + @fallback }
 }
 
+pub fn Fit.score_alone(self) -> Int {
+  (@along.high - @along.low) * (@across.high - @across.low) * Choices { first: @depth }.worth()
+}
+
 // Between two ends of ranges, moving a line changes the score at a steady rate. So a best layout
 // has all its lines on such ends.
 pub fn candidates(fits: [Fit]) -> List<Size> {
   var ends = Set<Size>()
   for fit in fits { ends.extend([fit.along.low, fit.along.high]) }
   ends.keys().sorted()
+}
+
+pub fn candidate_count(fits: [Fit]) -> Int {
+  candidates(fits).size + candidates(fits.map(fit => fit.turned())).size
 }
 
 // Scores one band after another, all from the same start.
@@ -104,13 +114,17 @@ fn Scorer.begin(edit self, fit: Fit) {
 // before `start` have to have begun.
 fn Scorer.scores_from(self, start: Size) -> List<Int> {
   var scores = List.filled(@ends.size, 0), reaching = List.filled(@across.size - 1, Choices {})
+  var per_step = 0
   for end in reverse start + 1..@ends.size {
     for band, stopping in @stopping[end] {
+      if stopping.first == 0 { continue }
+      before = reaching[band].worth()
       reaching[band].add(stopping.first)
       reaching[band].add(stopping.fallback)
-      area = (@ends[end] - @ends[start]) * (@across[band + 1] - @across[band])
-      scores[end] += area * reaching[band].worth()
+      per_step += (@across[band + 1] - @across[band]) * (reaching[band].worth() - before)
     }
+
+    scores[end] = (@ends[end] - @ends[start]) * per_step
   }
 
   scores
@@ -195,9 +209,11 @@ fn climb(fits: [Fit], start: Lines, budget: Budget) -> Layout {
 }
 
 // A climb's time grows with the square of the number of candidates. A real shop's stock gets all
-// 100 starts, and one with hundreds of different range ends gets fewer, so that it's done in
-// seconds.
-fn random_starts(candidate_count: Int) -> Int { min(100, 8_000_000 / candidate_count.pow(2)) }
+// the budget's starts, and one with hundreds of different range ends gets fewer, so that it's done
+// in seconds.
+fn random_starts(fits: [Fit], budget: Budget) -> Int {
+  min(budget.starts, 8_000_000 / candidate_count(fits).pow(2))
+}
 
 // Climbs from every candidate line across at once, and from random choices of them. The seed is
 // fixed, so the same stock always gives the same chart.
@@ -207,7 +223,7 @@ fn best_climb(fits: [Fit], budget: Budget) -> Layout {
   ends = candidates(fits.map(fit => fit.turned()))
   most = min(budget.across, ends.size - 1)
   var best = climb(fits, ends, budget), rng = random.new(1)
-  for _ in 0..random_starts(ends.size + candidates(fits).size) {
+  for _ in 0..random_starts(fits, budget) {
     // allow(slow-guard): checking the order of a few lines costs far less than the climb.
     next = climb(fits, rng.sample(ends, rng.between(1, most) + 1).sorted(), budget)
     if next.beats(best) { best = next }
@@ -225,10 +241,10 @@ fn search(fits: [Fit], budget: Budget) -> Layout {
 }
 
 // The fits' `along` is the rows. A first search finds what `min_gain` is a percentage of.
-pub fn best_grid(fits: [Fit], limits: Limits) -> Grid {
+pub fn best_grid(fits: [Fit], limits: Limits, starts: Int) -> Grid {
   claim limits.allow(result)
 
-  free = Budget { along: limits.rows, across: limits.columns, band_cost: 0 }
+  free = Budget { along: limits.rows, across: limits.columns, band_cost: 0, starts }
   fullest = search(fits, free)
   band_cost = limits.gain_on(fullest.score)
   best = if band_cost == 0 { fullest } else { search(fits, Budget { ..free, band_cost }) }

@@ -37,6 +37,11 @@ fn page_text(name: Str) -> Text {
   read_file("out/{name}.html") else panic("it should be saved")
 }
 
+fn number_after(line: Str, words: Str) -> Int {
+  rest = line.cut_text(words).1 else panic("the line should say {words}")
+  rest[..rest.skip(0, ascii_set("0123456789"))].to_int() else panic("a number should follow")
+}
+
 test "it saves every page, and sums up the charts" with scenarios {
   with_tool(() => {
     expect run_command("stock.csv out") == CommandResult {
@@ -311,6 +316,52 @@ test "the sheets that are allowed go where they score most" with scenarios {
       "  Sheet 1, Weight with pack under 166 lb: 1 row by 1 column",
       "  Sheet 2, Weight with pack 166 lb or more: 1 row by 1 column",
     ])
+  })
+}
+
+test "three sheets hold most of a real stock" with scenarios {
+  set_time_limit(120s)
+  with_tool(() => {
+    write_stock([
+      `Wetsuits,A,Reactor,XS,3,5'6"-5'8",125-140 lb`,
+      `Wetsuits,A,Reactor,S,6,5'7"-5'9",135-155 lb`,
+      `Wetsuits,A,Reactor,MS,2,5'6.5"-5'8.5",145-165 lb`,
+      `Wetsuits,A,Reactor,M,12,5'9"-5'11",150-170 lb`,
+      `Wetsuits,A,Reactor,MT,4,6'0"-6'2",160-180 lb`,
+      `Wetsuits,A,Reactor,LS,3,5'7.5"-5'9.5",160-180 lb`,
+      `Wetsuits,A,Reactor,L,12,5'10"-6'0",170-190 lb`,
+      `Wetsuits,A,Reactor,LT,4,6'1"-6'3",180-200 lb`,
+      `Wetsuits,A,Reactor,XL,8,5'11"-6'1",190-210 lb`,
+      `Wetsuits,A,Reactor,XXL,4,6'0"-6'2",210-230 lb`,
+      "Wetsuits,B,Dawn,S,5,168-173 cm,61-70 kg",
+      "Wetsuits,B,Dawn,M,8,173-180 cm,68-77 kg",
+      "Wetsuits,B,Dawn,L,8,178-185 cm,77-86 kg",
+      "Wetsuits,B,Dawn,XL,5,183-191 cm,86-95 kg",
+      `Wetsuits,C,Wave W,4,3,5'2"-5'4",100-115 lb`,
+      `Wetsuits,C,Wave W,6,5,5'3"-5'5",110-125 lb`,
+      `Wetsuits,C,Wave W,8,6,5'5"-5'7",120-135 lb`,
+      `Wetsuits,C,Wave W,10,6,5'6"-5'8",130-145 lb`,
+      `Wetsuits,C,Wave W,12,4,5'7"-5'9",140-155 lb`,
+      "Wetsuits,D,Grom,8,4,124-132 cm,23-29 kg",
+      "Wetsuits,D,Grom,10,4,132-142 cm,28-35 kg",
+      "Wetsuits,D,Grom,12,4,142-150 cm,34-43 kg",
+      "Wetsuits,D,Grom,14,4,150-160 cm,41-52 kg",
+      "Wetsuits,E,Base,M,5,170-178 cm,65-75 kg",
+      "Wetsuits,E,Base,L,5,176-184 cm,75-85 kg",
+      "Wetsuits,E,Base,XXL,2,186-196 cm,95-110 kg",
+    ])
+    expect run_command("stock.csv out --sheets 1") == success([
+      "Wetsuits, metric: 8 rows by 7 columns, covering 50% of what the stock fits, leaving off 18 sizes",
+      "Wetsuits, customary: 8 rows by 7 columns, covering 43% of what the stock fits, leaving off 14 sizes",
+    ])
+
+    lines = run_command("stock.csv out --sheets 3").stdout
+      .lines()
+      .filter(line => line.starts_with("Wetsuits"))
+    expect lines.size == 2
+    for line in lines {
+      expect number_after(line, "covering ") >= 80 and number_after(line, "leaving off ") <= 8
+    }
   })
 }
 

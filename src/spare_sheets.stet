@@ -44,7 +44,7 @@ fn Sizes.named(self, wanted: [Size], chart: [Draft]) -> Set<Size> {
 fn Sizes.sheet_for(self, edit drafts: Drafts, opening: Steps) -> Draft? {
   stranded = @stranded_in(opening)
   if stranded.is_empty() { return none }
-  if drafts.draft(opening) is some(best) and @named(stranded, [best]).size > 0 { return best }
+  if drafts.finish(opening) is some(best) and @named(stranded, [best]).size > 0 { return best }
   stranded
     .filter_map(at => drafts.one_box(try @fits[at]))
     .sorted_by(own => -own.score)
@@ -61,7 +61,7 @@ fn Sizes.make_room(self, edit drafts: Drafts, draft: Draft, added: Draft, wanted
   }
 
   if part != draft.part
-      and drafts.draft(part) is some(again)
+      and drafts.finish(part) is some(again)
       and @named(wanted, [again]).has_all(@named(wanted, [draft])) {
     return again
   }
@@ -81,9 +81,7 @@ pub fn add(
 
   // The best chart with one more sheet may name a stranded size already.
   var chart = chosen
-  if drafts.best_chart(chart.size + 1) is some(next) and sizes.named(wanted, next).size > 0 {
-    chart = next
-  }
+  if drafts.one_more(chart) is some(next) and sizes.named(wanted, next).size > 0 { chart = next }
 
   var offers = Map<Steps, Draft?>()
   while chart.size < most_sheets {

@@ -47,12 +47,11 @@ fn fit_of(item: Item, row_scale: Scale, column_scale: Scale, most_owned: Size) -
 // A further sheet has to raise the score by more than the minimum gain. Some sizes only gain from a
 // split on each side of them, so where one sheet doesn't, two may by raising it that much twice.
 fn by_gain(edit drafts: Drafts, most_sheets: SheetCount) -> List<Draft> {
-  var chosen = drafts.best_chart(1) else panic("one sheet takes any stock")
-  var to_beat = total_score(chosen), count = 1
-  while count < min(most_sheets, chosen.size + 2) {
-    count += 1
+  var chosen: List<Draft> = [drafts.one_sheet()]
+  var to_beat = total_score(chosen), next = chosen
+  while next.size < min(most_sheets, chosen.size + 2) {
     to_beat += drafts.limits.gain_on(to_beat)
-    next = drafts.best_chart(count) else break
+    next = drafts.one_more(next) else break
     if total_score(next) > to_beat {
       to_beat = total_score(next)
       chosen = next
