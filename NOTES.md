@@ -4,8 +4,8 @@
 1. What is `--min-gain` a percentage of, for a further sheet? For now, the chart's score without that
    sheet. For a row or a column it's still of the best score, so the two differ slightly.
 2. Should a size that's left off get a sheet if it lies within a row that only says Ask, in the
-   middle of another sheet? For now it doesn't, since it isn't clear of that sheet's rows, and it
-   would take two further sheets.
+   middle of a sheet that was chosen for its score? For now it doesn't, since it isn't clear of that
+   sheet's rows, and cutting that sheet in two is neither of the ticket's cases for a further one.
 
 ## Rules that must always hold
 1. A size in a cell fits everyone in that cell, in metric and in customary units.
@@ -52,7 +52,8 @@
   together they raise it by that much twice over.
 - Any sheets that are still to spare go to sizes that are left off, and whose exact ranges are clear
   of every sheet's rows or only touch them. The sheet that scores most comes first. It has to name
-  such a size, and may show others too.
+  such a size, and may show others too. If it passes over one with a row that says Ask, and two more
+  sheets are to spare, it's cut in two around a sheet for that size.
 - A `--sheets` above 1 changes the edition code, even if every chart takes one sheet.
 - The same stock and options always give the same pages.
 - A measurement whose name contains "height" is printed in feet and inches, and other lengths in inches.

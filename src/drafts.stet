@@ -102,16 +102,13 @@ pub fn Drafts.finish(edit self, stretch: Steps) -> Draft? {
   try @known.get(part)
 }
 
-// The whole chart on one sheet, which always gets the full search.
-pub fn Drafts.one_sheet(self) -> Draft {
-  grid = layout.best_grid(@fits, @limits, layout.most_starts)
-  Draft { part: @whole(), grid, score: layout.score(@fits, grid) }
+pub fn Drafts.scored(self, part: Steps, grid: Grid) -> Draft {
+  Draft { part, grid, score: layout.score(@fits, grid) }
 }
 
-// A sheet whose one box is just the size's own ranges.
-pub fn Drafts.one_box(self, fit: Fit) -> Draft {
-  grid = Grid { rows: [fit.along.low, fit.along.high], columns: [fit.across.low, fit.across.high] }
-  Draft { part: fit.along, grid, score: layout.score(@fits, grid) }
+// The whole chart on one sheet, which always gets the full search.
+pub fn Drafts.one_sheet(self) -> Draft {
+  @scored(@whole(), layout.best_grid(@fits, @limits, layout.most_starts))
 }
 
 // Drafts the part between every two cuts. If that would be too much work, it takes evenly spaced

@@ -1,6 +1,6 @@
 // Gives the sheets that a chart has to spare to stranded sizes, however little they add to its
 // score. A size is stranded if its whole range is clear of the chart's rows, or only touches them.
-import ./chart { Chart }
+import ./chart { Chart, Grid }
 import ./drafts { Draft, Drafts }
 import ./layout { Fit, Steps }
 import ./region { Span, unlimited }
@@ -39,6 +39,12 @@ fn Sizes.named(self, wanted: [Size], chart: [Draft]) -> Set<Size> {
   Set.of(wanted.filter(at => cells.any(cell => cell.first == at or cell.fallback == at)))
 }
 
+// A sheet whose one box is just the size's own ranges.
+fn one_box(drafts: Drafts, fit: Fit) -> Draft {
+  grid = Grid { rows: [fit.along.low, fit.along.high], columns: [fit.across.low, fit.across.high] }
+  drafts.scored(fit.along, grid)
+}
+
 // Returns a sheet for the opening that names a size that's stranded there. The opening's best sheet
 // may not, since other sizes can reach into it. Then a size gets a sheet to itself.
 fn Sizes.sheet_for(self, edit drafts: Drafts, opening: Steps) -> Draft? {
@@ -46,7 +52,7 @@ fn Sizes.sheet_for(self, edit drafts: Drafts, opening: Steps) -> Draft? {
   if stranded.is_empty() { return none }
   if drafts.finish(opening) is some(best) and @named(stranded, [best]).size > 0 { return best }
   stranded
-    .filter_map(at => drafts.one_box(try @fits[at]))
+    .filter_map(at => one_box(drafts, try @fits[at]))
     .sorted_by(own => -own.score)
     .first_where(own => @named(stranded, [own]).size > 0)
 }
@@ -69,6 +75,31 @@ fn Sizes.make_room(self, edit drafts: Drafts, draft: Draft, added: Draft, wanted
   Draft { ..draft, part }
 }
 
+fn with_rows(drafts: Drafts, draft: Draft, rows: [Size]) -> Draft {
+  drafts.scored(draft.part, Grid { rows, columns: draft.grid.columns })
+}
+
+// A sheet for stranded sizes may pass over another with a row that only says Ask. This cuts one
+// such row out, which leaves two sheets, and an opening between them that can have a third.
+fn Sizes.reopened(self, edit drafts: Drafts, chart: [Draft], wanted: [Size]) -> List<Draft>? {
+  for at, draft in chart {
+    rows = draft.grid.rows
+    for line in 2..rows.size - 1 {
+      if with_rows(drafts, draft, rows[line - 1..line + 1]).score > 0 { continue }
+      if @sheet_for(edit drafts, Steps { low: rows[line - 1], high: rows[line] }) is none {
+        continue
+      }
+
+      halves = [with_rows(drafts, draft, rows[..line]), with_rows(drafts, draft, rows[line..])]
+      if halves.all(half => @named(wanted, [half]).size > 0) {
+        return chart[..at] + halves + chart[at + 1..]
+      }
+    }
+  }
+
+  none
+}
+
 pub fn add(
   sizes: Sizes,
   edit drafts: Drafts,
@@ -85,12 +116,16 @@ pub fn add(
 
   var offers = Map<Steps, Draft?>()
   while chart.size < most_sheets {
-    added = sizes.openings(chart)
-        .filter_map(
-          opening => offers.get_or_insert_by(opening, () => sizes.sheet_for(edit drafts, opening))
-        )
-        .max_by(draft => draft.score)
-      else break
+    offered = sizes.openings(chart).filter_map(opening => {
+      offers.get_or_insert_by(opening, () => sizes.sheet_for(edit drafts, opening))
+    })
+
+    added = offered.max_by(draft => draft.score) else {
+      if chart.size + 2 > most_sheets { break }
+      chart = sizes.reopened(edit drafts, chart, wanted) else break
+      continue
+    }
+
     chart = chart.map(draft => sizes.make_room(edit drafts, draft, added, wanted))
     chart.insert(chart.count(draft => draft.grid.top() < added.grid.top()), added)
   }

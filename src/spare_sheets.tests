@@ -36,6 +36,24 @@ test "stranded sizes share a sheet if they can, and the one that scores most com
   expect rows_of(items, Int.max_value()) == [children, "150 to 200 cm", "205 to 210 cm"]
 }
 
+test "a stranded size that's passed over by the others' sheet gets its own, given two more" {
+  items = [
+    adult(),
+    child("4", "100-110 cm"),
+    child("8", "120-130 cm"),
+    item("6", 10, "113-116 cm", "30-31 kg"),
+  ]
+  expect rows_of(items, each(2, 3), columns: 1)
+    == ["100 to under 110 cm, 110 to under 120 cm, 120 to 130 cm", "150 to 200 cm"]
+  expect rows_of(items, each(4, 9), columns: 1)
+    == ["100 to 110 cm", "113 to 116 cm", "120 to 130 cm", "150 to 200 cm"]
+}
+
+test "a sheet that earned its place by its score isn't cut up for a size that it passes over" {
+  items = [adult(), item("Junior", 10, "100-130 cm", "45-110 kg"), child("6", "135-140 cm")]
+  expect rows_of(items, 9) == ["100 to under 130 cm, 130 to under 150 cm, 150 to 200 cm"]
+}
+
 test "a spare sheet goes to a stranded size, though splitting the adults would score more" {
   items = [
     item("S", 10, "150-170 cm", "50-80 kg"),

@@ -23,6 +23,10 @@ grep -q '^Gear 0, metric: [0-9]* sheets' summary
 run 'a = 2 * i; b = a + 2; c = a; d = b'
 grep -q '^Gear 0, metric: [0-9]* sheets, covering 99% of what the stock fits$' summary
 
+# One size dwarfs the rest, which only get sheets for being clear of its rows.
+run 'a = i; b = a + 1; c = i * 7 % 900; d = c + 1 + i % 3; if (i == 499) { b = 1000; c = 0; d = 1000 }'
+grep -q '^Gear 0, metric: [0-9]* sheets, covering 99% of what the stock fits$' summary
+
 # They're twenty kinds of gear, each with as many sizes as a real shop has.
 run 'gear = i % 20; a = 110 + i * 7919 % 83; b = a + 6 + i % 7; c = a - 95 + i % 17; d = c + 7 + i % 11'
 test "$(grep -c '^Gear [0-9]*, metric: [0-9]* sheets' summary)" = 20
