@@ -17,6 +17,7 @@ UNITS = {"mm": CM // 10, "cm": CM, "m": 100 * CM, "in": INCH, "ft": 12 * INCH, "
 FAR = 10**17
 FIXED = ["gear", "maker", "model", "size", "owned"]
 SYSTEMS = ["metric", "customary"]
+TITLES = {"metric": "Metric", "customary": "US customary"}
 
 # `tenth` is the finest that's printed, and a chart's lines fall on multiples of `step`.
 Scale = namedtuple("Scale", "tenth step")
@@ -143,10 +144,10 @@ def closed(gear):
     return gear._replace(items=items)
 
 
-def run(path, rows, columns, min_gain, close_gaps=False):
+def run(path, rows, columns, min_gain, close_gaps=False, most_sheets=1):
     """Saves the pages in out/, and returns the lines that the program printed."""
     options = [f"--rows={rows}", f"--columns={columns}", f"--min-gain={min_gain}"]
-    options += ["--close-gaps"] * close_gaps
+    options += ["--close-gaps"] * close_gaps + [f"--sheets={most_sheets}"] * (most_sheets > 1)
     command = [os.environ["PROGRAM"], path, "out", *options]
     return subprocess.run(command, check=True, stdout=subprocess.PIPE, text=True).stdout.splitlines()
 
@@ -157,6 +158,11 @@ def text(markup):
 
 def sheets(name):
     return Path("out", name + ".html").read_text(encoding="utf-8").split("<section>")[1:]
+
+
+def wall_sheets(gear, system):
+    start = f"{gear.name} {TITLES[system]}"
+    return [sheet for sheet in sheets("charts-" + system) if text(sheet).lstrip().startswith(start)]
 
 
 def body_rows(markup):

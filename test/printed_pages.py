@@ -9,15 +9,17 @@ import re
 from decimal import Decimal
 from pathlib import Path
 
-from pages import FIXED, SYSTEMS, UNITS, Span
-from pages import body_rows, closed, read_chart, read_stock, run, sheets, text
+from pages import FAR, FIXED, SYSTEMS, TITLES, UNITS, Chart, Span
+from pages import body_rows, closed, read_chart, read_stock, run, sheets, text, wall_sheets
 
 
-def check_bands(bands, scale, limit):
+def check_bands(bands, scale, limit, split=None):
+    """`split` is where the next sheet begins."""
     assert len(bands) <= limit
     assert not any(band.low_slack or band.high_slack for band in bands), "a rounded heading"
     assert all(band.low % scale.step == 0 for band in bands), "a line that's not on a step"
-    assert not bands or bands[-1].high % scale.step == 0, "the last band leaves out its end"
+    if bands and bands[-1].high + 1 != split:
+        assert bands[-1].high % scale.step == 0, "the last band leaves out its end"
     for before, after in zip(bands, bands[1:]):
         assert before.high + 1 == after.low, "a gap or an overlap"
 
@@ -26,14 +28,16 @@ def holds_a_step(span, scale):
     return span.high // scale.step * scale.step - scale.step >= span.low
 
 
-def check_chart(gear, system, chart, row_limit, column_limit):
+def check_sheet(gear, system, chart, row_limit, column_limit, split):
     row_scale, column_scale = gear.row.scale(system), gear.column.scale(system)
-    check_bands(chart.rows, row_scale, row_limit)
+    check_bands(chart.rows, row_scale, row_limit, split)
     check_bands(chart.columns, column_scale, column_limit)
     assert any(chart.cells.values()) == any(
         holds_a_step(item.row, row_scale) and holds_a_step(item.column, column_scale)
         for item in gear.in_stock()
     )
+    for row in chart.rows[:1] + chart.rows[-1:]:
+        assert any(chart.cells[row, column] for column in chart.columns), "an edge row of Ask"
     for (row, column), names in chart.cells.items():
         suitable = {
             item.name: item.owned
@@ -42,6 +46,52 @@ def check_chart(gear, system, chart, row_limit, column_limit):
         }
         assert len(set(names)) == len(names) and set(names) <= set(suitable), names
         assert [suitable[name] for name in names] == sorted(suitable.values())[::-1][:2], names
+
+
+def check_titles(gear, system, walls, grids):
+    """Returns whom each sheet says that it's for, or [None] if the chart takes one."""
+    name = f"{gear.name} {TITLES[system]}"
+    titles = [text(re.search("<h1>.*</h1>", wall)[0]) for wall in walls]
+    if len(walls) == 1:
+        assert titles == [name] and "Sheet" not in walls[0]
+        return [None]
+    whom = [title.partition(": ")[2] for title in titles]
+    assert titles == [f"{name}Sheet {n} of {len(walls)}: {words}" for n, words in enumerate(whom, 1)]
+    splits = [0] + [grid.rows[0].low for grid in grids[1:]] + [FAR + 1]
+    for at, (wall, grid, words) in enumerate(zip(walls, grids, whom)):
+        assert words.startswith(gear.row.name + " ")
+        share = gear.row.read(system, words.removeprefix(gear.row.name + " "))
+        assert share == Span(splits[at], splits[at + 1] - 1), words
+        assert all(share.covers(row) for row in grid.rows), "a row for another sheet's people"
+        others = [f"Sheet {n}: {other}" for n, other in enumerate(whom, 1) if n != at + 1]
+        assert text(re.search("</h1>\n(.*)", wall)[1]) == " · ".join(others)
+    return whom
+
+
+def check_colors(walls):
+    colors = {}
+    for color, model in re.findall("class='(tint.)'><div class='first'>(.*?) <b>", "".join(walls)):
+        assert colors.setdefault(model, color) == color, model
+
+
+def check_none_stranded(gear, system, grids):
+    """With a sheet to spare, a size that's clear of every sheet's rows must be unable to use it."""
+    down, across = gear.row.scale(system), gear.column.scale(system)
+
+    def inward(span, scale):
+        return Span(span.low + -span.low % scale.step, span.high - span.high % scale.step)
+
+    insides = [Span(grid.rows[0].low + 1, grid.rows[-1].high - 1) for grid in grids if grid.rows]
+    for item in gear.in_stock():
+        if holds_a_step(item.row, down) and holds_a_step(item.column, across):
+            row, column = inward(item.row, down), inward(item.column, across)
+            rivals = [
+                other
+                for other in gear.in_stock()
+                if other != item and other.owned >= item.owned
+                if other.row.covers(row) and other.column.covers(column)
+            ]
+            assert len(rivals) >= 2 or any(item.row.overlaps(rows) for rows in insides), item.name
 
 
 def samples(spans):
@@ -127,7 +177,10 @@ def check_lost_fallbacks(gear, chart, lines):
     assert lines == expected, lines
 
 
-def check_lost_coverage(gear, system, chart, sheet, summary):
+def check_lost_coverage(gear, system, grids, whom, sheet):
+    """Returns the lines that the run should have printed for this chart."""
+    chart = Chart(None, None, {box: names for grid in grids for box, names in grid.cells.items()})
+    sizes = [f"{counted(grid.rows, 'row')} by {counted(grid.columns, 'column')}" for grid in grids]
     overview, lost, fallbacks, left_off = sheet.split("<h2>")
     percent = check_lost_people(gear, chart, read_lines(gear, system, lost))
     check_lost_fallbacks(gear, chart, read_lines(gear, system, fallbacks))
@@ -141,13 +194,14 @@ def check_lost_coverage(gear, system, chart, sheet, summary):
     else:
         assert f"<p>The chart covers {percent}% of " in overview, percent
         assert (percent == 100) == (not body_rows(lost))
-        size = f"{counted(chart.rows, 'row')} by {counted(chart.columns, 'column')}"
+        size = sizes[0] if len(grids) == 1 else counted(grids, "sheet")
         words = f"{size}, covering {percent}% of what the stock fits"
         if unnamed:
             words += f", leaving off {counted(unnamed, 'size')}"
         if not chart.cells:
             words = "every size's range is too narrow to chart"
-    assert summary == f"{gear.name}, {system}: {words}", summary
+    per_sheet = [f"  Sheet {at + 1}, {whom[at]}: {size}" for at, size in enumerate(sizes) if whom[at]]
+    return [f"{gear.name}, {system}: {words}", *per_sheet]
 
 
 def counted(things, noun):
@@ -178,29 +232,37 @@ def titled(name, titles):
     return found
 
 
-def check(path, row_limit=8, column_limit=7, min_gain=2, close_gaps=False):
-    summary = run(path, row_limit, column_limit, min_gain, close_gaps)
+def check(path, row_limit=8, column_limit=7, min_gain=2, close_gaps=False, most_sheets=1):
+    summary = run(path, row_limit, column_limit, min_gain, close_gaps, most_sheets)
     written = read_stock(path)
     stock = [closed(gear) if close_gaps else gear for gear in written]
-    titles = {"metric": "Metric", "customary": "US customary"}
     pairs = [(gear, system) for system in SYSTEMS for gear in stock]
     tags = titled("rack-tags", [f"{gear.name} Rack tags" for gear in stock])
     unfitted = titled("nothing-fits", [f"{gear.name} People nothing fits" for gear in stock])
-    lost = titled("lost-coverage", [f"{g.name} Lost coverage, {titles[s]} chart" for g, s in pairs])
-    walls = [
-        sheet
-        for system in SYSTEMS
-        for sheet in titled("charts-" + system, [f"{gear.name} {titles[system]}" for gear in stock])
-    ]
+    lost = titled("lost-coverage", [f"{g.name} Lost coverage, {TITLES[s]} chart" for g, s in pairs])
+    footer = re.search("<footer>.*</footer>", tags[0])[0]
+    for system in SYSTEMS:
+        walls = sheets("charts-" + system)
+        assert walls == [wall for gear in stock for wall in wall_sheets(gear, system)]
+        assert all(footer in wall for wall in walls)
     for gear, sheet in zip(written, tags):
         check_tags(gear, sheet)
+    lines = []
     for at, (gear, system) in enumerate(pairs):
-        chart = read_chart(gear, system, walls[at])
-        assert not chart.cells or f"{gear.column.name} →{gear.row.name} ↓" in text(walls[at])
-        check_chart(gear, system, chart, row_limit, column_limit)
-        check_lost_coverage(gear, system, chart, lost[at], summary[at])
+        walls = wall_sheets(gear, system)
+        assert 1 <= len(walls) <= most_sheets
+        grids = [read_chart(gear, system, wall) for wall in walls]
+        splits = [grid.rows[0].low for grid in grids[1:]] + [None]
+        for wall, grid, split in zip(walls, grids, splits):
+            assert not grid.cells or f"{gear.column.name} →{gear.row.name} ↓" in text(wall)
+            check_sheet(gear, system, grid, row_limit, column_limit, split)
+        whom = check_titles(gear, system, walls, grids)
+        check_colors(walls)
+        if len(walls) < most_sheets:
+            check_none_stranded(gear, system, grids)
+        lines += check_lost_coverage(gear, system, grids, whom, lost[at])
         check_nothing_fits(gear, system, unfitted[at % len(stock)])
-    assert summary[len(pairs) : -1] == [
+    assert summary[:-1] == lines + [
         f"{gear.name}: some sizes leave gaps between whole numbers; see --close-gaps"
         for gear in written
         if not close_gaps and closed(gear).in_stock() != gear.in_stock()
@@ -326,10 +388,10 @@ def write_closed_copy(path, copy):
     write_lines(copy, ["Height", "Weight"], lines)
 
 
-def check_as_if_typed(path):
+def check_as_if_typed(path, most_sheets=1):
     """Apart from the tags and the edition, the option is the same as typing the closed ranges."""
     def outcome(stock_path, close_gaps):
-        summary = run(stock_path, 8, 7, 2, close_gaps)
+        summary = run(stock_path, 8, 7, 2, close_gaps, most_sheets)
         names = ["charts-metric", "charts-customary", "nothing-fits", "lost-coverage"]
         return summary, [sheet.split("<footer>")[0] for name in names for sheet in sheets(name)]
 
@@ -337,13 +399,27 @@ def check_as_if_typed(path):
     assert outcome(path, True) == outcome("closed.csv", False)
 
 
-check(Path(__file__).resolve().parent.parent / "example" / "stock.csv")
+def check_only_charts_change(path):
+    def outcome(most_sheets):
+        run(path, 2, 2, 2, most_sheets=most_sheets)
+        found = sheets("rack-tags") + sheets("nothing-fits")
+        return [re.sub("Edition [0-9a-f]{6}", "", sheet) for sheet in found]
+
+    assert outcome(1) == outcome(4)
+
+
+EXAMPLE = Path(__file__).resolve().parent.parent / "example" / "stock.csv"
+check(EXAMPLE)
+check(EXAMPLE, most_sheets=3)
+check_only_charts_change(EXAMPLE)
 for write_stock in (write_random_stock, write_mixed_stock):
     for seed in range(40):
         print(write_stock.__name__, "seed", seed)
         rng = random.Random(seed)
         write_stock("stock.csv", rng)
         check("stock.csv", rng.randint(1, 9), rng.randint(1, 9), rng.choice([0, 2, 20]))
+        limits = rng.randint(1, 5), rng.randint(1, 5), rng.choice([0, 2, 20, 100])
+        check("stock.csv", *limits, most_sheets=rng.choice([2, 3, 99]))
 
 for seed in range(40):
     print("write_whole_number_stock seed", seed)
@@ -351,3 +427,6 @@ for seed in range(40):
     check("stock.csv")
     check("stock.csv", close_gaps=True)
     check_as_if_typed("stock.csv")
+    if seed < 10:
+        check("stock.csv", close_gaps=True, most_sheets=3)
+        check_as_if_typed("stock.csv", most_sheets=3)
