@@ -80,10 +80,11 @@ fn Drafts.lay_out(edit self, part: Steps, work: Int) -> Draft? {
   if score > 0 { Draft { part, grid, score } } else { none }
 }
 
-// Returns the part's score, by a rough draft unless there's a finished one.
+// Returns the part's score, by a rough draft unless there's a finished one. With only a few cuts,
+// there's time for a closer look at each part.
 fn Drafts.estimate(edit self, part: Steps) -> Int {
   if not @known.has(part) {
-    draft = @lay_out(part, 0)
+    draft = @lay_out(part, @allowance() / (2 * @cuts.size.pow(2)))
     @known[part] = draft
   }
 
