@@ -3,6 +3,7 @@ import ./chart { Chart }
 import ./region { Person, Region, everyone, is_in, times_in }
 import ./sheet { Cell }
 import ./stock { Item }
+import ./wording
 
 spec fn stock_fits(items: [Item], person: Person) -> Bool {
   any item in items { item.owned > 0 and item.fit.has(person) }
@@ -105,6 +106,34 @@ pub fn lost(items: [Item], chart: Chart?) -> List<Loss> {
   }
 
   losses
+}
+
+// The harm to rule out: staff go to a customer's own sheet and find nothing, though the stock fits
+// them, and the manager's list leaves them out because some other sheet has a size for them.
+pub proof fn offered_on_own_sheet_or_listed(chart: Chart, at: Size, customer: Person) {
+  require at < chart.sheets.size and stock_fits(chart.items, customer)
+  require wording.names(chart.row_scale, chart.titles()[at], customer.row)
+
+  claim is_listed(lost(chart.items, chart), customer) != any row in chart.sheets[at].cells {
+    any cell in row { cell.first is not none and cell.region.has(customer) }
+  }
+
+  prove every other, sheet in chart.sheets {
+    if other != at { not (sheet.rows.low() <= customer.row <= sheet.rows.high()) }
+  }
+
+  prove every sheet in chart.sheets {
+    every row in sheet.cells {
+      every cell in row {
+        if cell.region.has(customer) { sheet.rows.low() <= customer.row <= sheet.rows.high() }
+      }
+    }
+  }
+
+  prove every row in chart.sheets[at].cells { chart.cells.has(row) }
+  prove every row in chart.cells {
+    any sheet in chart.sheets { sheet.cells.has(row) }
+  }
 }
 
 // Returns the positions of the sizes that could be a fallback for just some of a cell's people.

@@ -19,6 +19,10 @@ const rough_climb_work = 30_000  // That's enough for all of a real shop's sizes
 // that.
 pub data Draft { part: Steps, grid: Grid, score: Int }
 
+pub spec fn keeps_to(chart: [Draft], limits: Limits) -> Bool {
+  every draft in chart { limits.allow(draft.grid) }
+}
+
 pub fn total_score(chart: [Draft]) -> Int { chart.sum(draft => draft.score) }
 
 pub type Drafts {
@@ -29,6 +33,9 @@ pub type Drafts {
   finished: Set<Steps> = Set(),
   work_done: Int = 0,
 }
+  claim every _, known in @known {
+    if known is some(draft) { @limits.allow(draft.grid) }
+  }
 
 pub fn Drafts.new(fits: [Fit], limits: Limits) -> Drafts {
   Drafts { fits, limits, cuts: layout.candidates(fits) }
@@ -70,6 +77,8 @@ fn affordable(fits: [Fit], work: Int) -> List<Fit> {
 
 // Spends about `work`, but no less than a rough draft takes. A sheet has to have a filled box.
 fn Drafts.lay_out(edit self, part: Steps, work: Int) -> Draft? {
+  claim if result is some(draft) { @limits.allow(draft.grid) }
+
   fits = @fits.filter_map(fit => Fit { ..fit, along: try overlap(fit.along, part) })
   if fits.is_empty() { return none }
   searched = affordable(fits, max(work / 8, rough_climb_work))
@@ -93,6 +102,8 @@ fn Drafts.estimate(edit self, part: Steps) -> Int {
 
 // Returns none if no size fits anyone in the stretch. Each takes a share of the work that's left.
 pub fn Drafts.finish(edit self, stretch: Steps) -> Draft? {
+  claim if result is some(draft) { @limits.allow(draft.grid) }
+
   part = try overlap(stretch, @whole())
   if not @finished.has(part) {
     draft = @lay_out(part, @work_left() / 12)
@@ -190,6 +201,8 @@ fn Drafts.settle(edit self, count: Size) -> List<Size>? {
 
 // Returns the best chart with one more sheet than `fewer`, or none if the stock can't fill them.
 pub fn Drafts.one_more(edit self, fewer: [Draft]) -> List<Draft>? {
+  claim if result is some(chart) { chart.size == fewer.size + 1 and keeps_to(chart, @limits) }
+
   if @known.is_empty() { @survey() }
   for draft in fewer {
     from = @cut_at(draft.part.low)

@@ -107,8 +107,9 @@ pub fn Scale.describe(self, span: Span) -> Text {
       said.high.amount == span.high
     }
 
-  // There's no ≈ if the span begins on a tenth, and ends on one or just under one.
-  claim if span.low % @tenth == 0 and (span.high % @tenth == 0 or (span.high + 1) % @tenth == 0) {
+  // There's no ≈ if the span begins on a tenth, and ends on one, just under one or not at all.
+  claim if span.low % @tenth == 0
+      and (span.high % @tenth == 0 or (span.high + 1) % @tenth == 0 or span.high == unlimited) {
     wording.names_just(self, result, span)
   }
 

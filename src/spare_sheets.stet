@@ -1,8 +1,8 @@
 // Gives the sheets that a chart has to spare to stranded sizes, however little they add to its
 // score. A size is stranded if its whole range is clear of the chart's rows, or only touches them.
 import ./chart { Chart, Grid }
-import ./drafts { Draft, Drafts }
-import ./layout { Fit, Steps }
+import ./drafts { Draft, Drafts, keeps_to }
+import ./layout { Fit, Limits, Steps }
 import ./region { Span, unlimited }
 import ./scale { Scale }
 import ./stock { Item }
@@ -48,6 +48,8 @@ fn one_box(drafts: Drafts, fit: Fit) -> Draft {
 // Returns a sheet for the opening that names a size that's stranded there. The opening's best sheet
 // may not, since other sizes can reach into it. Then a size gets a sheet to itself.
 fn Sizes.sheet_for(self, edit drafts: Drafts, opening: Steps) -> Draft? {
+  claim if result is some(offer) { drafts.limits.allow(offer.grid) }
+
   stranded = @stranded_in(opening)
   if stranded.is_empty() { return none }
   if drafts.finish(opening) is some(best) and @named(stranded, [best]).size > 0 { return best }
@@ -57,9 +59,40 @@ fn Sizes.sheet_for(self, edit drafts: Drafts, opening: Steps) -> Draft? {
     .first_where(own => @named(stranded, [own]).size > 0)
 }
 
+// The sheet for each opening that has been looked at.
+type Offers = Map<Steps, Draft?>
+
+spec fn all_keep_to(offers: Offers, limits: Limits) -> Bool {
+  every _, known in offers {
+    if known is some(offer) { limits.allow(offer.grid) }
+  }
+}
+
+// Returns the best-scoring sheet for any of the chart's openings.
+fn Sizes.best_offer(self, edit drafts: Drafts, edit offers: Offers, chart: [Draft]) -> Draft? {
+  proved require all_keep_to(offers, drafts.limits)
+  claim all_keep_to(offers, drafts.limits)
+  claim if result is some(offer) { drafts.limits.allow(offer.grid) }
+
+  openings = @openings(chart)
+  for opening in openings {
+    if not offers.has(opening) { offers[opening] = @sheet_for(edit drafts, opening) }
+  }
+
+  openings.filter_map(opening => try offers.get(opening)).max_by(offer => offer.score)
+}
+
 // Lays a sheet out again if it gives up some of its part to `added`, since its minimum gain then
 // goes by a lower score. But that mustn't cost a wanted size its place.
-fn Sizes.make_room(self, edit drafts: Drafts, draft: Draft, added: Draft, wanted: [Size]) -> Draft {
+fn Sizes.make_room(
+  self,
+  edit drafts: Drafts,
+  take draft: Draft,
+  added: Draft,
+  wanted: [Size],
+) -> Draft {
+  claim if drafts.limits.allow((old draft).grid) { drafts.limits.allow(result.grid) }
+
   part = if draft.grid.top() < added.grid.top() {
     Steps { ..draft.part, high: min(draft.part.high, added.part.low) }
   } else {
@@ -82,6 +115,11 @@ fn with_rows(drafts: Drafts, draft: Draft, rows: [Size]) -> Draft {
 // A sheet for stranded sizes may pass over another with a row that only says Ask. This cuts one
 // such row out, which leaves two sheets, and an opening between them that can have a third.
 fn Sizes.reopened(self, edit drafts: Drafts, chart: [Draft], wanted: [Size]) -> List<Draft>? {
+  claim if result is some(cut) {
+    cut.size == chart.size + 1
+      and if keeps_to(chart, drafts.limits) { keeps_to(cut, drafts.limits) }
+  }
+
   for at, draft in chart {
     rows = draft.grid.rows
     for line in 2..rows.size - 1 {
@@ -106,6 +144,9 @@ pub fn add(
   take chosen: List<Draft>,
   most_sheets: Int,
 ) -> List<Draft> {
+  claim result.size <= max(old chosen.size, most_sheets)
+  claim if keeps_to(old chosen, drafts.limits) { keeps_to(result, drafts.limits) }
+
   if chosen.size >= most_sheets { return chosen }
   wanted = sizes.openings(chosen).flat_map(opening => sizes.stranded_in(opening))
   if wanted.is_empty() { return chosen }
@@ -114,19 +155,18 @@ pub fn add(
   var chart = chosen
   if drafts.one_more(chart) is some(next) and sizes.named(wanted, next).size > 0 { chart = next }
 
-  var offers = Map<Steps, Draft?>()
+  var offers = Offers()
   while chart.size < most_sheets {
-    offered = sizes.openings(chart).filter_map(opening => {
-      offers.get_or_insert_by(opening, () => sizes.sheet_for(edit drafts, opening))
-    })
+    invariant if keeps_to(old chosen, drafts.limits) { keeps_to(chart, drafts.limits) }
+    invariant all_keep_to(offers, drafts.limits)
 
-    added = offered.max_by(draft => draft.score) else {
+    added = sizes.best_offer(edit drafts, edit offers, chart) else {
       if chart.size + 2 > most_sheets { break }
       chart = sizes.reopened(edit drafts, chart, wanted) else break
       continue
     }
 
-    chart = chart.map(draft => sizes.make_room(edit drafts, draft, added, wanted))
+    for edit draft in chart { draft = sizes.make_room(edit drafts, draft, added, wanted) }
     chart.insert(chart.count(draft => draft.grid.top() < added.grid.top()), added)
   }
 

@@ -1,6 +1,6 @@
 // Decides how many sheets a chart takes.
 import ./chart { Chart }
-import ./drafts { Draft, Drafts, total_score }
+import ./drafts { Draft, Drafts, keeps_to, total_score }
 import ./layout { Fit, Limits, Steps }
 import ./region { Span }
 import ./scale { Scale, System }
@@ -47,6 +47,8 @@ fn fit_of(item: Item, row_scale: Scale, column_scale: Scale, most_owned: Size) -
 // A further sheet has to raise the score by more than the minimum gain. Some sizes only gain from a
 // split on each side of them, so where one sheet doesn't, two may by raising it that much twice.
 fn by_gain(edit drafts: Drafts, most_sheets: SheetCount) -> List<Draft> {
+  claim result.size <= most_sheets and keeps_to(result, drafts.limits)
+
   var chosen: List<Draft> = [drafts.one_sheet()]
   var to_beat = total_score(chosen), next = chosen
   while next.size < min(most_sheets, chosen.size + 2) {
