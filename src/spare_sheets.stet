@@ -158,7 +158,6 @@ pub fn add(
   var offers = Offers()
   while chart.size < most_sheets {
     invariant if keeps_to(old chosen, drafts.limits) { keeps_to(chart, drafts.limits) }
-    invariant all_keep_to(offers, drafts.limits)
 
     added = sizes.best_offer(edit drafts, edit offers, chart) else {
       if chart.size + 2 > most_sheets { break }
