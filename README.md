@@ -18,21 +18,39 @@ That saves five pages in tmp/charts. Open them in a browser to print them.
 | nothing-fits.html | The people whom no size in stock fits |
 | lost-coverage.html | What each chart leaves out: people (with a size that fits them), fallbacks and sizes |
 
-A chart has at most 8 rows and 7 columns, and drops any that improves it by 2% or less. That can
-leave a size off, such as a child's beside wide adult ones. The line that the run prints for that
-chart then ends with a count, as in "leaving off 2 sizes", and lost-coverage.html names them. To
-trade a bigger chart for less lost coverage:
+A chart is one sheet of at most 8 rows and 7 columns, and drops any that improves it by 2% or
+less. That can leave a size off, such as a child's beside wide adult ones. The line that the run
+prints for that chart then ends with a count, as in "leaving off 2 sizes", and lost-coverage.html
+names them. To trade a bigger chart for less lost coverage:
 
     tmp/fitting-charts example/stock.csv tmp/charts --rows 12 --columns 9 --min-gain 0
 
-Each chart, list and set of tags from a run ends with the same edition code, so an out-of-date one
-is easy to spot. If it runs over several sheets, the code is only on the last. Each rack tag has the
-code too, in small type.
+Or spread it over several sheets, as below.
+
+Each sheet of a chart, list and set of tags from a run ends with the same edition code, so an
+out-of-date one is easy to spot. If one runs over several pieces of paper, the code is only on the
+last. Each rack tag has the code too, in small type.
 
 It exits with 1 for mistakes in the stock file, which it lists by line, and with 2 for a wrong
 command line or a file that it can't read. Neither changes any page. It exits with 3 if a page
 couldn't be saved. Some pages may then be old ones, so run it again. If only the summary couldn't be
 printed, it exits with 101 (or 141 for a closed pipe), and the pages are saved.
+
+## Several sheets
+
+One grid can't hold a large stock, since children and tall adults have to share its columns.
+`--sheets N` lets each chart take up to N sheets. The default is 1.
+
+    tmp/fitting-charts example/stock.csv tmp/charts --sheets 3
+
+The sheets divide up the rows' measurement, smallest first, and each has rows and columns of its
+own. Each starts a new piece of paper, with a title such as "Sheet 2 of 3: Height 166 to under
+183 cm". Someone exactly on a split belongs to the later sheet. A size may be on several sheets.
+
+`--rows`, `--columns` and `--min-gain` apply to each sheet by itself. A further sheet is only used if
+it improves the whole chart by more than `--min-gain`, or if it shows a size that would be left off
+and whose range is clear of the other sheets' rows. Each kind of gear is split separately in each
+system, and its percentage and lost coverage go by all of its sheets together.
 
 ## The stock file
 
@@ -101,14 +119,19 @@ Charts:
   only if no other fits all of the box. The two are the most owned of those that fit.
 - A stock file is never accepted with one size twice for a kind of gear, ignoring case. An accepted
   file gives as many sizes as it has filled rows under the headings.
-- Everyone between a chart's edges is named by exactly one row's heading, and one column's.
-- A chart keeps to its limits on rows and columns. There is one if any size in stock fits the
-  smallest box.
+- Everyone between a sheet's edges is named by exactly one of its rows' headings, and one column's.
+- Everyone is named by exactly one of a chart's sheets' titles, and no other sheet has a row whose
+  heading names them. Each title after the first begins where its sheet's first row does.
+- A last row includes its end, unless it reaches the next sheet.
+- A chart keeps to its limit on sheets, and each sheet to its limits on rows and columns. There is a
+  chart if any size in stock fits the smallest box.
 
 The manager's lists:
 
 - The lost people are exactly those whom the stock fits and the chart offers nothing. Each is listed
   once, under the first size in stock that fits them.
+- Everyone whom the stock fits is either offered a size on the sheet whose title names them, or
+  listed as lost, and never both.
 - A box with no fallback is matched with just the other sizes in stock that fit part of it.
 - The sizes that aren't on a chart are exactly those in stock that no box names.
 - A chart's percentage is the area of its filled boxes, out of that and the lost area, rounded down.
@@ -119,13 +142,15 @@ Saving:
 
 - A run that exits with 1 or 2 saves no page, and one that fails to save a page exits with 3.
 
-Checked as the program runs: the lines that the search proposes are in rising order.
+Checked as the program runs: the lines that the search proposes are in rising order, and its
+sheets don't overlap.
 
 Only tested:
 
 - Splitting the stock file into rows, names, numbers and units. That includes finding its separator,
   refusing stray quotes, dropping characters that don't show, and which spellings mean which unit.
-- Passing `--rows` and `--columns` on to the charts, and handing all five pages over to be saved.
+- Passing `--rows`, `--columns` and `--sheets` on to the charts, and handing all five pages over to
+  be saved.
 - The edition code, and the lines that a run prints. The sizes that are left off, and whether
   `--close-gaps` would widen one in stock, are proved, but putting them on those lines isn't.
 - Putting the words, names and lists in their places on the pages. test/printed_pages.py reads back
@@ -136,6 +161,12 @@ Only tested:
   the best layout, which can only cost coverage or clutter. It matches trying every layout on small
   stocks, and test/real_shops.py checks that it finds the best for 30 shops with five makers and 25
   sizes each. slow/best_scores.py works out those best scores exactly, in a minute or so.
+- Where the splits go, how many sheets are used, and that none begins or ends with a row of Ask.
+  test/best_splits.py compares the number of sheets and their score with trying every split and
+  layout, on some 500 small stocks. Where a sheet is added for a size that was left off, it only
+  checks that the size is shown and the score is higher. On stocks like a real shop's, about one
+  chart in ten missed the best splits, by under 1% of its score. A stock with hundreds of different
+  range ends gets a rougher search. test/many_sheets.sh checks that 500 sizes take under a minute.
 - The choice between sizes that are equally well stocked, and the drawing.
 - That the stock file is never replaced, and that a failing disk leaves each page old or new.
 
