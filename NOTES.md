@@ -1,11 +1,9 @@
 # Notes
 
 ## Open questions
-1. What is `--min-gain` a percentage of, for a further sheet? For now, the chart's score without that
-   sheet. For a row or a column it's still of the best score, so the two differ slightly.
-2. Should a size that's left off get a sheet if it lies within a row that only says Ask, in the
-   middle of a sheet that was chosen for its score? For now it doesn't, since it isn't clear of that
-   sheet's rows, and cutting that sheet in two is neither of the ticket's cases for a further one.
+1. What if a size's rows give different ranges, as when a maker changes its table between seasons?
+   For now the later row is refused, even with 0 owned, since one tag can't be right for both. The
+   manager can correct it, or give that purchase a model name of its own.
 
 ## Rules that must always hold
 1. A size in a cell fits everyone in that cell, in metric and in customary units.
@@ -20,6 +18,8 @@
    whole numbers in its own model, and "fits" in rules 1 to 6 goes by the closed ranges.
 9. Everyone belongs to exactly one of a chart's sheets, by their printed titles, and no other sheet
    has a row for them.
+10. Every piece of gear in an accepted file is counted exactly once.
+11. Adding up rows changes neither the pages nor the summary of a file with each size on one row.
 
 ## Other rules
 - The first choice is the size that the shop owns most of. Ties go to the size whose range is best
@@ -48,12 +48,14 @@
   where its first row does, and never begins or ends with a row that only says Ask.
 - Splits fall on the ends of ranges, as lines do. They're chosen for the best sum of the sheets'
   scores. Ties go to fewer sheets, and then to fewer rows and columns.
-- A further sheet has to raise that sum by more than `--min-gain`. Where one doesn't, two are used if
-  together they raise it by that much twice over.
+- A further sheet has to raise that sum by more than `--min-gain`, as a percentage of the sum without
+  it. Where one doesn't, two are used if together they raise it by that much twice over.
 - Any sheets that are still to spare go to sizes that are left off, and whose exact ranges are clear
   of every sheet's rows or only touch them. The sheet that scores most comes first. It has to name
   such a size, and may show others too. If it passes over one with a row that says Ask, and two more
   sheets are to spare, it's cut in two around a sheet for that size.
+- A size within a row of Ask, in the middle of a sheet that was chosen for its score, gets no sheet
+  of its own, and stays on the manager's list.
 - A `--sheets` above 1 changes the edition code, even if every chart takes one sheet.
 - The same stock and options always give the same pages.
 - A measurement whose name contains "height" is printed in feet and inches, and other lengths in inches.
@@ -64,8 +66,18 @@
   "up to 80 kg", enter 0-80 kg. Shoe sizes don't convert exactly, so enter a boot's length.
 - A point between feet and inches, as in 6'.5" or 6ft.5in, is refused, since it has two readings.
 - A length over 10 m or a weight over 1,000 kg is refused as a slip.
-- Names of gear, columns and sizes are matched ignoring case and extra spaces. A size that's entered
-  twice for one kind of gear is refused.
+- Names of gear, columns and sizes are matched ignoring case and extra spaces.
+- Rows with the same gear, maker, model and size are one size, with its first row's spelling and place
+  in the file's order. Their total is what the shop owns, on every page and in every choice.
+- A size's rows have to give exactly the same amounts, in any units, before any gap is closed. So
+  1.7-1.8 m agrees with 170-180 cm, and 67-71 in doesn't.
+- Kelp Co's Otter M and Kelp's Co Otter M aren't added up. The later is refused, since the two would
+  read the same on a chart.
+- A total over 2^56, which is also one row's limit, is a mistake in the row that takes it over. A row
+  with a mistake adds nothing to the total that later rows are judged by.
+- Each size that was added up gets a line with its rows and its total, even if that's 0. These follow
+  the charts' lines in the rack tags' order, before any hint about `--close-gaps`. Their numbers have
+  commas from 1,000, though counts on the pages don't.
 - Characters that don't show, such as zero-width spaces and joiners, are dropped from every cell.
 - The stock file is UTF-8, and may be separated by commas, semicolons or tabs.
 - A quoted cell that runs on into the next row is refused, since it comes from two stray quotes.
