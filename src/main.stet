@@ -13,8 +13,8 @@ import ./stock_file
 
 // Makes a rental counter's fitting charts from STOCK, and saves them in FOLDER.
 //
-// STOCK is a CSV file with a row for each size. Its columns are gear, maker, model, size and
-// owned, and one for each measurement, which holds a range such as 170-178 cm or 150-170 lb.
+// STOCK is a CSV file with one or more rows for each size. Its columns are gear, maker, model, size
+// and owned, and one for each measurement, which holds a range such as 170-178 cm or 150-170 lb.
 data Options {
   stock: cli.File,
   folder: cli.File,

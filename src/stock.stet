@@ -3,8 +3,8 @@ import ./region { Region }
 import ./scale { Scale, System }
 import ./units { Dimension }
 
-// One size of one model.
-pub data Item { maker: Text, model: Text, size: Text, owned: Size, fit: Region }
+// One size of one model. `owned` is the total of its rows in the stock file.
+pub data Item { maker: Text, model: Text, size: Text, owned: Size, fit: Region, row_count: Int = 1 }
 
 pub data Measurement { name: Text, dimension: Dimension }
 

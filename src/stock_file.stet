@@ -1,4 +1,4 @@
-// Reads the manager's spreadsheet, which has a row for each size of each model.
+// Reads the manager's spreadsheet, which has one or more rows for each size of each model.
 import csv
 import unicode
 import ./region { Region, Span }
@@ -77,22 +77,48 @@ pub proof fn no_size_twice(gear: Gear, earlier: Size, later: Size) {
   claim unicode.name_key(first.name()) != unicode.name_key(second.name())
 }
 
-spec fn size_count(all: [Gear]) -> Int { all.sum(gear => gear.items.size) }
+fn name_keys(item: Item) -> (Text, Text, Text) {
+  (unicode.name_key(item.maker), unicode.name_key(item.model), unicode.name_key(item.size))
+}
+
+spec fn row_count(all: [Gear]) -> Int { all.sum(gear => gear.items.sum(item => item.row_count)) }
+
+// A size's first line in the file, and its position among its gear's items.
+data Place { line: Int, at: Size }
 
 // The stock that's been read so far. Its maps are keyed by `unicode.name_key`.
-type Stock { gear: Map<Text, Gear> = Map(), item_lines: Map<(Text, Text), Int> = Map() }
+type Stock { gear: Map<Text, Gear> = Map(), places: Map<(Text, Text), Place> = Map() }
   claim every _, gear in @gear { has_distinct_names(gear) }
   claim every key, gear in @gear {
-    every item in gear.items { @item_lines.has((key, key_of(item))) }
+    every item in gear.items { @places.has((key, key_of(item))) }
   }
 
 fn described(measurement: Measurement) -> Text {
   "{measurement.name} (a {measurement.dimension.name})"
 }
 
+// Adds this row's item to the one at `place`, which has the same name on a chart.
+fn Row.added_up(self, gear: Gear, place: Place, item: Item) -> Item {
+  so_far = gear.items[place.at]
+  already = "{item.name()} is already on line {place.line}"
+  if name_keys(item) != name_keys(so_far) {
+    fail @mistake("{already}, but split differently into maker, model and size")
+  }
+
+  // A size has one tag and one name on the charts, so staff couldn't tell two fits apart.
+  if item.fit != so_far.fit {
+    measurement = if item.fit.row != so_far.fit.row { gear.row } else { gear.column }
+    fail @mistake("{already}, with a different range for {measurement.name}")
+  }
+
+  owned = Size.of(so_far.owned + item.owned)
+    else fail @mistake("this row makes the total for {item.name()} too large to count")
+  Item { ..so_far, owned, row_count: so_far.row_count + 1 }
+}
+
 fn Stock.add(edit self, row: Row) {
   claim if succeeds {
-    size_count(@gear.values()) == size_count((old @gear).values()) + 1
+    row_count(@gear.values()) == row_count((old @gear).values()) + 1
   }
 
   name = row.required("gear")
@@ -108,18 +134,18 @@ fn Stock.add(edit self, row: Row) {
   }
 
   key = (unicode.name_key(name), key_of(item))
-  if @item_lines.get(key) is some(line) {
-    fail row.mistake("{item.name()} is already on line {line}")
-  }
-
   edit gear = @gear.get_or_insert(key.0, Gear { name, row: down, column: across, items: [] })
   if gear.row != down or gear.column != across {
     expected = "{described(gear.row)} and {described(gear.column)}"
     fail row.mistake("earlier rows of {gear.name} are measured by {expected}")
   }
 
-  gear.items.push(item)
-  @item_lines[key] = row.line
+  if @places.get(key) is some(place) {
+    gear.items[place.at] = row.added_up(gear, place, item)
+  } else {
+    @places[key] = Place { line: row.line, at: gear.items.size }
+    gear.items.push(item)
+  }
 }
 
 fn check_header(line: Int, names: [Text]) {
@@ -206,14 +232,14 @@ fn filled_rows(text: Str) -> List<(Int, List<Text>)> {
   rows
 }
 
-// Returns each kind of gear, and each of its sizes, in the file's order.
+// Returns each kind of gear, and each of its sizes, in the order of their first rows.
 pub fn parse(text: Str) -> List<Gear> {
   claim if succeeds {
     every gear in result { has_distinct_names(gear) }
   }
 
-  // No row is passed over: there's a size for each one under the headings.
-  claim if succeeds { size_count(result) == filled_rows(text).size - 1 }
+  // No row is passed over: each one under the headings is counted toward a size.
+  claim if succeeds { row_count(result) == filled_rows(text).size - 1 }
 
   rows = filled_rows(text)
   (header_line, header) = rows.first() else fail only_mistake(1, "the file is empty")
@@ -225,7 +251,7 @@ pub fn parse(text: Str) -> List<Gear> {
   // A row may leave off its last cells, or run on past the headings.
   var names = copy header, stock = Stock {}, all = List<Mistake>()
   for done, (line, written) in rows[1..] {
-    invariant if all.is_empty() { size_count(stock.gear.values()) == done }
+    invariant if all.is_empty() { row_count(stock.gear.values()) == done }
 
     var cells = copy written
     cells.grow_to(names.size, "")

@@ -9,6 +9,13 @@ fn mistakes(text: Str) -> List<Text> {
   []
 }
 
+// Returns each size's gear, name, number of rows and total.
+fn sizes(text: Str) -> List<(Text, Text, Int, Int)> {
+  parse(text).flat_map(gear => {
+    gear.items.map(item => (gear.name, item.name(), item.row_count, Int(item.owned)))
+  })
+}
+
 test "rows are grouped by gear, and each kind has its own measurements" {
   gear = parse(
     header
@@ -27,6 +34,64 @@ test "rows are grouped by gear, and each kind has its own measurements" {
       column: units.parse_range("160-190 lb").span,
     },
   }
+}
+
+test "a size's rows are added up, with the first one's spelling and place" {
+  rows = """
+    Wetsuits,Kelp Co,Otter,M,0,170-178 cm,68-77 kg
+    Vests,Kelp Co,Otter,M,1,170-178 cm,68-77 kg
+    Wetsuits,Kelp Co,Otter,L,2,170-178 cm,68-77 kg
+    WETSUITS, kelp  co,OTTER ,m,4,1.7-1.78 m,68-77 kg
+    Wetsuits,Kelp Co,Seal,M,8,170-178 cm,68-77 kg
+    Wetsuits,Orca,Otter,M,16,170-178 cm,68-77 kg
+    Wetsuits,Kelp Co,Otter,l,0,170-178 cm,68-77 kg
+    wetsuits,Kelp Co,Otter,m,32,1700-1780 mm,68-77 kg
+    """
+
+  expect sizes(header + rows) == [
+    ("Wetsuits", "Kelp Co Otter M", 3, 36),
+    ("Wetsuits", "Kelp Co Otter L", 2, 2),
+    ("Wetsuits", "Kelp Co Seal M", 1, 8),
+    ("Wetsuits", "Orca Otter M", 1, 16),
+    ("Vests", "Kelp Co Otter M", 1, 1),
+  ]
+}
+
+test "a size's rows have to agree on its ranges, even with none owned" {
+  (ranges, differing) = each(
+    ("170-178.001 cm,68-77 kg", "Height"),
+    ("67-70 in,68-77 kg", "Height"),
+    ("170-178 cm,69-77 kg", "Weight"),
+  )
+  first = suit.replace(",6,", each(",6,", ",0,"))
+  later = "Wetsuits,Tidewell,Breaker,M,{each(4, 0)},{ranges}\n"
+  expect mistakes(header + first + first + later + suit)
+    == ["4: Tidewell Breaker M is already on line 2, with a different range for {differing}"]
+}
+
+test "the same amounts of another measurement aren't the same ranges" {
+  expect mistakes(
+    "gear,maker,model,size,owned,Height,Chest,Weight\n"
+      + "Wetsuits,Tidewell,Breaker,M,6,100-110 cm,,20-25 kg\n"
+      + "Wetsuits,Tidewell,Breaker,M,4,,100-110 cm,20-25 kg\n"
+  ) == ["3: earlier rows of Wetsuits are measured by Height (a length) and Weight (a weight)"]
+}
+
+test "different names that would read the same on a chart aren't added up" {
+  first = suit.replace("Tidewell,Breaker,M", "Kelp Co,Otter,M Tall")
+  later = suit.replace("Tidewell,Breaker,M", each("Kelp,Co Otter,M Tall", "Kelp Co,Otter M,Tall"))
+  expect mistakes(header + first + later) == [
+    "3: Kelp Co Otter M Tall is already on line 2, but split differently into maker, model and size",
+  ]
+}
+
+test "a total that's too large is a mistake in the row that takes it over" {
+  most = 1 << 56
+  nearly = header + suit.replace(",6,", ",{most - 6},")
+  expect sizes(nearly + suit) == [("Wetsuits", "Tidewell Breaker M", 2, most)]
+  expect mistakes(
+    nearly + suit + suit.replace(",6,", ",{each(1, most)},") + suit.replace(",6,", ",0,")
+  ) == ["4: this row makes the total for Tidewell Breaker M too large to count"]
 }
 
 test "a spreadsheet's habits make no difference" {
@@ -78,8 +143,8 @@ test "whatever marks its names have, a file is read by its own separator" {
 }
 
 test "a zero-width space doesn't make a second size, or a second kind of gear" {
-  expect mistakes(header + suit + suit.replace("Breaker", "Breaker\u{200b}"))
-    == ["3: Tidewell Breaker M is already on line 2"]
+  expect sizes(header + suit + suit.replace("Breaker", "Breaker\u{200b}"))
+    == [("Wetsuits", "Tidewell Breaker M", 2, 12)]
   expect parse(header + suit + "\u{200b}" + suit.replace(",M,", ",L,")).size == 1
 }
 
@@ -110,7 +175,7 @@ test "every bad row is reported, with its line" {
     Wetsuits,Tidewell,Breaker,XS,1,150-160 cm,45-55 kg,40-45 cm
     Wetsuits,Tidewell,Breaker,XS,1,150-160 cm,,40-45 cm
     Wetsuits,Tidewell,Breaker,XS,1,45-55 kg,150-160 cm,
-    WETSUITS,tidewell,breaker,m,1,170-178 cm,68-77 kg,
+    WETSUITS,tidewell,breaker,m,1,170-179 cm,68-77 kg,
     Wetsuits,Tidewell,Breaker,XS,1,150-160 cm,45-55 kg,,torn
     """
 
@@ -122,7 +187,7 @@ test "every bad row is reported, with its line" {
     "8: fill in exactly two measurements, not 3",
     "9: earlier rows of Wetsuits are measured by Height (a length) and Weight (a weight)",
     "10: earlier rows of Wetsuits are measured by Height (a length) and Weight (a weight)",
-    "11: tidewell breaker m is already on line 2",
+    "11: tidewell breaker m is already on line 2, with a different range for Height",
     "12: torn is in a column that has no heading",
   ]
 }
