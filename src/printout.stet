@@ -42,6 +42,14 @@ fn summary(gear: Gear, system: System, chart: Chart?, losses: [Loss]) -> List<Te
   lines
 }
 
+// Returns a line for each size that's on several rows, so that a row pasted twice gets noticed.
+fn added_up(gear: Gear) -> List<Text> {
+  gear.items.filter(item => item.row_count > 1).map(item => {
+    rows = item.row_count.with_commas()
+    "{gear.name}: {item.name()} is on {rows} rows, {item.owned.with_commas()} owned in all"
+  })
+}
+
 fn file(name: Str, title: Str, edition: Str, sheets: [Html]) -> File {
   File { name: "{name}.html", contents: page.document(title, edition, sheets) }
 }
@@ -85,6 +93,7 @@ pub fn make(
     files.push(file("charts-{system.name}", "{system.title} fitting charts", edition, sheets))
   }
 
+  for gear in stock { lines.append(added_up(gear)) }
   for gear in stock {
     if not close_gaps and gaps.would_widen_stock(gear) {
       lines.push("{gear.name}: some sizes leave gaps between whole numbers; see --close-gaps")
