@@ -30,3 +30,14 @@ grep -q '^Packs: some sizes leave gaps between whole numbers' summary
 "$PROGRAM" gaps.csv out --close-gaps > summary
 grep -q '<td>over 391.5 to 393 in</td><td>under 2156 lb</td>' out/nothing-fits.html
 grep -q '<td>392 to 393 in</td>' out/rack-tags.html
+
+# The first stock again, as 200,000 purchases. Half of them are of one size.
+awk 'NR == 1 { print; next } { row[NR] = $0 } END {
+  for (season = 0; season < 200; season++) for (i = 2; i <= NR; i++) print row[i] "\n" row[3]
+}' stock.csv > purchases.csv
+
+"$PROGRAM" purchases.csv out > summary
+test "$(grep -c ' owned in all$' summary)" = 500
+grep -q '^Suits: Maker 1 Model 1 is on 100,200 rows, 100,200 owned in all$' summary
+grep -q '^Suits: Maker 3 Model 8 is on 200 rows, 1,600 owned in all$' summary
+test "$(grep -c '<div class="tag">' out/rack-tags.html)" = 444

@@ -29,7 +29,7 @@ SCALES = {
     "lb": Scale(POUND // 10, POUND),
 }
 
-Item = namedtuple("Item", "name model owned row column")
+Item = namedtuple("Item", "name model owned row column row_count")
 Chart = namedtuple("Chart", "rows columns cells")
 
 
@@ -102,15 +102,23 @@ def written_range(cell):
     return Span(*map(int, ends))
 
 
+def names_of(line):
+    return tuple(" ".join(line[column].lower().split()) for column in FIXED[:4])
+
+
 def read_stock(path):
-    stock = {}
+    """Rows with the same four names are one size, which has its first row's spelling and place."""
+    sizes, stock = {}, {}
     for line in csv.DictReader(Path(path).read_text(encoding="utf-8").splitlines()):
+        sizes.setdefault(names_of(line), []).append(line)
+    for names, lines in sizes.items():
+        line, owned = lines[0], sum(int(each["owned"]) for each in lines)
         ranges = {name: cell for name, cell in line.items() if cell and name not in FIXED}
         measured = [Measurement(name, cell.endswith(("kg", "lb"))) for name, cell in ranges.items()]
-        gear = stock.setdefault(line["gear"], Gear(line["gear"], *measured, []))
+        gear = stock.setdefault(names[0], Gear(line["gear"], *measured, []))
         name = "{maker} {model} {size}".format(**line)
-        model = line["maker"].lower(), line["model"].lower()
-        gear.items.append(Item(name, model, int(line["owned"]), *map(written_range, ranges.values())))
+        fit = map(written_range, ranges.values())
+        gear.items.append(Item(name, names[1:3], owned, *fit, len(lines)))
     return list(stock.values())
 
 

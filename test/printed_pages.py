@@ -11,6 +11,7 @@ from pathlib import Path
 
 from pages import FAR, FIXED, SYSTEMS, TITLES, UNITS, Chart, Span
 from pages import body_rows, closed, read_chart, read_stock, run, sheets, text, wall_sheets
+from pages import written_range
 
 
 def check_bands(bands, scale, limit, split=None):
@@ -262,6 +263,12 @@ def check(path, row_limit=8, column_limit=7, min_gain=2, close_gaps=False, most_
             check_none_stranded(gear, system, grids)
         lines += check_lost_coverage(gear, system, grids, whom, lost[at])
         check_nothing_fits(gear, system, unfitted[at % len(stock)])
+    lines += [
+        f"{gear.name}: {item.name} is on {item.row_count:,} rows, {item.owned:,} owned in all"
+        for gear in written
+        for item in gear.items
+        if item.row_count > 1
+    ]
     assert summary[:-1] == lines + [
         f"{gear.name}: some sizes leave gaps between whole numbers; see --close-gaps"
         for gear in written
@@ -408,6 +415,39 @@ def check_only_charts_change(path):
     assert outcome(1) == outcome(4)
 
 
+def retyped(line, rng):
+    """Returns the same size, with its names and ranges written another way."""
+    other = dict(line)
+    for name, cell in line.items():
+        if name in FIXED[:4]:
+            other[name] = rng.choice([cell, cell.upper(), cell.lower(), f" {cell}".replace(" ", "  ")])
+        elif cell and name not in FIXED and not cell.endswith(("kg", "lb")):
+            other[name] = rng.choice([cell, typed(written_range(cell), ["mm", "in", "ft"])])
+    return other
+
+
+def write_purchases(path, copy, rng):
+    """Shares each size's count out over up to four rows. The further ones go anywhere below."""
+    reader = csv.DictReader(Path(path).read_text().splitlines())
+    lines = list(reader)
+    for at in reversed(range(len(lines))):
+        for _ in range(rng.randint(0, 3)):
+            bought = rng.randint(0, int(lines[at]["owned"]))
+            lines[at]["owned"] = int(lines[at]["owned"]) - bought
+            lines.insert(rng.randint(at + 1, len(lines)), retyped(lines[at], rng) | {"owned": bought})
+    write_lines(copy, reader.fieldnames[len(FIXED) :], lines)
+
+
+def check_as_if_totaled(purchases, totals, *options):
+    """Apart from its own lines and the edition, adding up is the same as typing the totals."""
+    def outcome(path):
+        summary = [line for line in run(path, *options) if not line.endswith(" owned in all")]
+        pages = {page.name: page.read_text(encoding="utf-8") for page in Path("out").iterdir()}
+        return summary, {name: re.sub("Edition [0-9a-f]{6}", "", pages[name]) for name in pages}
+
+    assert outcome(purchases) == outcome(totals)
+
+
 EXAMPLE = Path(__file__).resolve().parent.parent / "example" / "stock.csv"
 check(EXAMPLE)
 check(EXAMPLE, most_sheets=3)
@@ -430,3 +470,13 @@ for seed in range(40):
     if seed < 10:
         check("stock.csv", close_gaps=True, most_sheets=3)
         check_as_if_typed("stock.csv", most_sheets=3)
+
+for write_stock in (write_random_stock, write_mixed_stock, write_whole_number_stock):
+    for seed in range(12):
+        print(write_stock.__name__, "as purchases, seed", seed)
+        rng = random.Random(seed)
+        write_stock("totals.csv", rng)
+        write_purchases("totals.csv", "stock.csv", rng)
+        options = rng.randint(1, 8), rng.randint(1, 7), 2, rng.random() < 0.5, rng.choice([1, 3])
+        check("stock.csv", *options)
+        check_as_if_totaled("stock.csv", "totals.csv", *options)
