@@ -12,6 +12,7 @@ pub data Mistakes { all: List<Mistake> }
 
 const fixed_columns: List<Text> = ["gear", "maker", "model", "size", "owned"]
 
+// A row may leave off its last cells, or run on past the headings.
 data Row { line: Int, names: [Text], cells: [Text] }
 
 fn Row.mistake(self, message: Str) -> Mistake { Mistake { line: @line, message } }
@@ -30,13 +31,23 @@ fn tidy(cell: Str) -> Text {
 }
 
 fn Row.required(self, column: Str) -> Text {
+  claim if succeeds {
+    column_at(column, @names) is some(at) and at < @cells.size and result == @cells[at]
+  }
+
   at = @names.find_where(name => unicode.name_key(name) == column)
     else panic("the header was checked for each fixed column")
-  if @cells[at].is_empty() { fail @mistake("the {column} column is blank") }
+  if at >= @cells.size or @cells[at].is_empty() { fail @mistake("the {column} column is blank") }
   @cells[at]
 }
 
 fn Row.owned(self) -> Size {
+  claim if succeeds {
+    column_at("owned", @names) is some(at)
+      and at < @cells.size
+      and @cells[at].parse_digits(10) == result
+  }
+
   text = @required("owned")
   problem = @mistake("owned is {text}, but has to be a whole number, 0 or more")
   count = text.parse_digits(10) else fail problem
@@ -47,7 +58,7 @@ fn Row.owned(self) -> Size {
 fn Row.ranges(self) -> List<(Measurement, Span)> {
   var ranges = List<(Measurement, Span)>()
   for at, cell in @cells {
-    name = @names[at]
+    name = @names.get(at) else ""
     if cell.is_empty() or fixed_columns.has(unicode.name_key(name)) { continue }
     if name.is_empty() { fail @mistake("{cell} is in a column that has no heading") }
     range = units.parse_range(cell) catch e { fail @mistake("{name} is {cell}: {e}") }
@@ -83,12 +94,56 @@ fn name_keys(item: Item) -> (Text, Text, Text) {
 
 spec fn row_count(all: [Gear]) -> Int { all.sum(gear => gear.items.sum(item => item.row_count)) }
 
+// A gear, a maker, a model and a size, as names are matched.
+type SizeKey = (Text, Text, Text, Text)
+
+spec fn column_at(column: Str, header: [Text]) -> Int? {
+  header.find_where(name => unicode.name_key(name) == column)
+}
+
+spec fn has_name_under(column: Str, key: Str, header: [Text], cells: [Text]) -> Bool {
+  column_at(column, header) is some(at) and at < cells.size and unicode.name_key(cells[at]) == key
+}
+
+// How many of one size a row of the file says that the shop owns.
+spec fn written_count(key: SizeKey, header: [Text], cells: [Text]) -> Int {
+  is_this_size = has_name_under("gear", key.0, header, cells)
+    and has_name_under("maker", key.1, header, cells)
+    and has_name_under("model", key.2, header, cells)
+    and has_name_under("size", key.3, header, cells)
+  if is_this_size and column_at("owned", header) is some(at) and at < cells.size {
+    cells[at].parse_digits(10) else 0
+  } else {
+    0
+  }
+}
+
+spec fn written_total(key: SizeKey, header: [Text], rows: [(Int, List<Text>)]) -> Int {
+  rows.sum(row => written_count(key, header, row.1))
+}
+
+spec fn count_of(key: SizeKey, gear_key: Str, item: Item) -> Int {
+  is_this_size = key.0 == gear_key
+    and key.1 == unicode.name_key(item.maker)
+    and key.2 == unicode.name_key(item.model)
+    and key.3 == unicode.name_key(item.size)
+  if is_this_size { item.owned } else { 0 }
+}
+
+spec fn count_in(key: SizeKey, gear: Gear) -> Int {
+  gear.items.sum(item => count_of(key, unicode.name_key(gear.name), item))
+}
+
+spec fn total_owned(key: SizeKey, all: [Gear]) -> Int { all.sum(gear => count_in(key, gear)) }
+
 // A size's first line in the file, and its position among its gear's items.
 data Place { line: Int, at: Size }
 
 // The stock that's been read so far. Its maps are keyed by `unicode.name_key`.
 type Stock { gear: Map<Text, Gear> = Map(), places: Map<(Text, Text), Place> = Map() }
-  claim every _, gear in @gear { has_distinct_names(gear) }
+  claim every key, gear in @gear {
+    key == unicode.name_key(gear.name) and has_distinct_names(gear)
+  }
   claim every key, gear in @gear {
     every item in gear.items { @places.has((key, key_of(item))) }
   }
@@ -99,6 +154,25 @@ fn described(measurement: Measurement) -> Text {
 
 // Adds this row's item to the one at `place`, which has the same name on a chart.
 fn Row.added_up(self, gear: Gear, place: Place, item: Item) -> Item {
+  spec first = gear.items[place.at]
+
+  // The harm to rule out: gear is counted under a name or a range that isn't its own.
+  claim if succeeds {
+    result.fit == item.fit and name_keys(result) == name_keys(item)
+  }
+
+  // The size keeps its spelling, and a row that agrees with it is only refused for its total.
+  claim if succeeds {
+    result == Item { ..first, owned: result.owned, row_count: result.row_count }
+      and result.owned == first.owned + item.owned
+      and result.row_count == first.row_count + item.row_count
+  }
+
+  claim succeeds
+    == (name_keys(item) == name_keys(first)
+      and item.fit == first.fit
+      and first.owned + item.owned <= 1 << 56)
+
   so_far = gear.items[place.at]
   already = "{item.name()} is already on line {place.line}"
   if name_keys(item) != name_keys(so_far) {
@@ -113,7 +187,33 @@ fn Row.added_up(self, gear: Gear, place: Place, item: Item) -> Item {
 
   owned = Size.of(so_far.owned + item.owned)
     else fail @mistake("this row makes the total for {item.name()} too large to count")
-  Item { ..so_far, owned, row_count: so_far.row_count + 1 }
+  Item { ..so_far, owned, row_count: so_far.row_count + item.row_count }
+}
+
+// What one row says.
+data Purchase { gear: Text, down: Measurement, across: Measurement, item: Item }
+
+fn Row.purchase(self) -> Purchase {
+  claim if succeeds {
+    result.item.row_count == 1 and every size: SizeKey {
+      count_of(size, unicode.name_key(result.gear), result.item)
+        == written_count(size, @names, @cells)
+    }
+  }
+
+  gear = @required("gear")
+  ranges = @ranges()
+  [(down, row_span), (across, column_span)] =
+    ranges else fail @mistake("fill in exactly two measurements, not {ranges.size}")
+  item = Item {
+    maker: @required("maker"),
+    model: @required("model"),
+    size: @required("size"),
+    owned: @owned(),
+    fit: Region { row: row_span, column: column_span },
+  }
+
+  Purchase { gear, down, across, item }
 }
 
 fn Stock.add(edit self, row: Row) {
@@ -121,18 +221,16 @@ fn Stock.add(edit self, row: Row) {
     row_count(@gear.values()) == row_count((old @gear).values()) + 1
   }
 
-  name = row.required("gear")
-  ranges = row.ranges()
-  [(down, row_span), (across, column_span)] =
-    ranges else fail row.mistake("fill in exactly two measurements, not {ranges.size}")
-  item = Item {
-    maker: row.required("maker"),
-    model: row.required("model"),
-    size: row.required("size"),
-    owned: row.owned(),
-    fit: Region { row: row_span, column: column_span },
+  claim if succeeds {
+    every size: SizeKey {
+      total_owned(size, @gear.values())
+        == total_owned(size, (old @gear).values()) + written_count(size, row.names, row.cells)
+    }
   }
 
+  Purchase { gear: name, down, across, item } = row.purchase()
+  spec named = unicode.name_key(name)
+  spec bought = item
   key = (unicode.name_key(name), key_of(item))
   edit gear = @gear.get_or_insert(key.0, Gear { name, row: down, column: across, items: [] })
   if gear.row != down or gear.column != across {
@@ -140,11 +238,17 @@ fn Stock.add(edit self, row: Row) {
     fail row.mistake("earlier rows of {gear.name} are measured by {expected}")
   }
 
+  spec before = gear
   if @places.get(key) is some(place) {
     gear.items[place.at] = row.added_up(gear, place, item)
   } else {
     @places[key] = Place { line: row.line, at: gear.items.size }
     gear.items.push(item)
+  }
+
+  prove gear.items.sum(each => each.row_count) == before.items.sum(each => each.row_count) + 1
+  prove every size: SizeKey {
+    count_in(size, gear) == count_in(size, before) + count_of(size, named, bought)
   }
 }
 
@@ -241,6 +345,14 @@ pub fn parse(text: Str) -> List<Gear> {
   // No row is passed over: each one under the headings is counted toward a size.
   claim if succeeds { row_count(result) == filled_rows(text).size - 1 }
 
+  // Every piece of gear is counted exactly once, and toward the size that its row names.
+  claim if succeeds {
+    every size: SizeKey {
+      total_owned(size, result)
+        == written_total(size, filled_rows(text)[0].1, filled_rows(text)[1..])
+    }
+  }
+
   rows = filled_rows(text)
   (header_line, header) = rows.first() else fail only_mistake(1, "the file is empty")
   check_header(header_line, header)
@@ -248,15 +360,16 @@ pub fn parse(text: Str) -> List<Gear> {
     fail only_mistake(header_line, "there are no sizes under the headings")
   }
 
-  // A row may leave off its last cells, or run on past the headings.
-  var names = copy header, stock = Stock {}, all = List<Mistake>()
-  for done, (line, written) in rows[1..] {
+  var stock = Stock {}, all = List<Mistake>()
+  for done, (line, cells) in rows[1..] {
     invariant if all.is_empty() { row_count(stock.gear.values()) == done }
+    invariant if all.is_empty() {
+      every size: SizeKey {
+        total_owned(size, stock.gear.values()) == written_total(size, header, rows[1..][..done])
+      }
+    }
 
-    var cells = copy written
-    cells.grow_to(names.size, "")
-    names.grow_to(cells.size, "")
-    stock.add(Row { line, names, cells }) catch mistake { all.push(mistake) }
+    stock.add(Row { line, names: header, cells }) catch mistake { all.push(mistake) }
   }
 
   if not all.is_empty() { fail Mistakes { all } }
