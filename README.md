@@ -54,7 +54,7 @@ system, and its percentage and lost coverage go by all of its sheets together.
 
 ## The stock file
 
-Save a spreadsheet as CSV, with a row for each size:
+Save a spreadsheet as CSV, with a row for each size, or for each purchase of it:
 
     gear,maker,model,size,owned,Height,Weight,Torso,Hips
     Wetsuits,Tidewell,Breaker,M,10,170-180 cm,65-78 kg,,
@@ -65,6 +65,17 @@ Every column after the five fixed ones is a measurement, named as you like. Each
 in two of them: the left one becomes its chart's rows, and the right one its columns. Copy each
 range as the maker gives it, in mm, cm, m, in, ft, kg or lb. Both ends count as fitting. Leave units
 out of the headings, which are printed on both systems' charts. 5.8 ft is a decimal, and isn't 5'8".
+
+A size may be on several rows, anywhere in the file. Rows with the same gear, maker, model and size,
+ignoring case and extra spaces, are one size, and their counts are added up. It keeps its first row's
+spelling and place, and gets one rack tag. So that a row pasted twice gets noticed, the run prints a
+line for each such size:
+
+    Wetsuits: Tidewell Breaker M is on 2 rows, 10 owned in all
+
+A size's rows have to give exactly the same ranges, though 1.7-1.8 m will do for 170-180 cm. A row
+that doesn't is a mistake. If the maker has changed the fit, give that purchase a model name of its
+own, such as Breaker 2027.
 
 ## Sizes that meet at whole numbers
 
@@ -103,6 +114,15 @@ Units and words:
   less than a tenth of a unit.
 - A rack tag's words name nobody outside the maker's range, and give up less than a tenth at each end.
 
+Adding up rows:
+
+- Every piece of gear in an accepted file is counted exactly once. What the shop owns of a size is
+  the sum of the rows with its gear, maker, model and size, ignoring case.
+- No two sizes of one kind of gear have the same name, ignoring case. The sizes' numbers of rows add
+  up to the filled rows under the headings.
+- Adding a row to a size leaves the size's spelling and ranges alone, and is refused if the row's
+  ranges are different.
+
 Closing gaps:
 
 - With `--close-gaps`, each end of a range that's at a gap in its own model moves to where the sizes
@@ -117,8 +137,6 @@ Charts:
 - A size in a box fits everyone whom the box's two headings name, and the shop owns at least one.
 - A box is empty only if no size in stock fits all of it. The fallback is another size, and is missing
   only if no other fits all of the box. The two are the most owned of those that fit.
-- A stock file is never accepted with one size twice for a kind of gear, ignoring case. An accepted
-  file gives as many sizes as it has filled rows under the headings.
 - Everyone between a sheet's edges is named by exactly one of its rows' headings, and one column's.
 - Everyone is named by exactly one of a chart's sheets' titles, and no other sheet has a row whose
   heading names them. Each title after the first begins where its sheet's first row does.
@@ -149,10 +167,14 @@ Only tested:
 
 - Splitting the stock file into rows, names, numbers and units. That includes finding its separator,
   refusing stray quotes, dropping characters that don't show, and which spellings mean which unit.
+- That a file with a size on several rows is accepted, that the size keeps its first row's place, and
+  which line a mistake is reported by. test/printed_pages.py shares stocks out over several rows, and
+  compares their pages with those of a file that has the totals typed in.
 - Passing `--rows`, `--columns` and `--sheets` on to the charts, and handing all five pages over to
   be saved.
-- The edition code, and the lines that a run prints. The sizes that are left off, and whether
-  `--close-gaps` would widen one in stock, are proved, but putting them on those lines isn't.
+- The edition code, and the lines that a run prints. The sizes that are left off, each size's total,
+  and whether `--close-gaps` would widen one in stock, are proved, but putting them on those lines
+  isn't.
 - Putting the words, names and lists in their places on the pages. test/printed_pages.py reads back
   every chart, tag, list and percentage, and checks them against the stock file in exact numbers. Its
   stocks have up to three kinds of gear and 30 sizes of each, in every unit. For `--close-gaps`, it
