@@ -100,28 +100,29 @@ tags still show the maker's own. The option changes the edition code.
 
 ## What's proved, and what's tested
 
-The proofs begin once the file has been split into rows, and a range into its numbers and units.
-They end at the words for each range, and at the lists that go on the pages. They cover every stock
-and every person.
+The rules below are proved for every stock and every person. Two jobs around them are only tested:
+reading the file's rows and ranges, and putting the results in their places on the pages. So the
+proofs take it on trust that each size's ranges were read correctly.
 
 Units and words:
 
 - A maker's numbers are converted exactly, by the units' definitions. A unit is the same size when
   it's printed as when it's read, and a chart is in its own system's units.
-- A heading's words name just the people in its band, including "under", "up to", and feet and inches.
+- A heading, such as "170 to under 175 cm", describes exactly the people in its row or column.
   src/wording.stet says how the words are read.
-- A range on a list names just its people too, except that an end marked ≈ is rounded outward by
-  less than a tenth of a unit.
-- A rack tag's words name nobody outside the maker's range, and give up less than a tenth at each end.
+- A range on a list is exact too, except that an end marked ≈ is rounded outward by less than a tenth
+  of a unit.
+- A rack tag's range is never wider than the maker's, and gives up less than a tenth of a unit at
+  each end. A range that's narrower than a tenth may say Ask instead.
 
 Adding up rows:
 
 - Every piece of gear in an accepted file is counted exactly once. What the shop owns of a size is
   the sum of the rows with its gear, maker, model and size, ignoring case.
-- No two sizes of one kind of gear have the same name, ignoring case. The sizes' numbers of rows add
-  up to the filled rows under the headings.
+- No row is skipped, and no two sizes of one kind of gear have the same name, ignoring case.
 - Adding a row to a size leaves the size's spelling and ranges alone, and is refused if the row's
-  ranges are different.
+  ranges give different amounts. Refusing a row that has the same amounts in another column, such as
+  Chest for Height, is only tested.
 
 Closing gaps:
 
@@ -129,44 +130,49 @@ Closing gaps:
   meet, by the rule above. No other end moves, and nothing else about a size changes.
 - A closed range loses nobody, gains at most half an inch or a kilogram at each end, and never goes
   past the model's lowest or highest end.
-- The charts and the lists are worked out from the closed ranges with the option, so "fits" below
-  goes by those. Without it they get the maker's own ranges, as the rack tags always do.
+- With the option, the charts and the lists use the closed ranges, so "fits" below goes by those.
+  Without it they use the maker's own. Rack tags always use the maker's own.
 
 Charts:
 
-- A size in a box fits everyone whom the box's two headings name, and the shop owns at least one.
-- A box is empty only if no size in stock fits all of it. The fallback is another size, and is missing
+- A size in a box fits everyone whom the box's two headings describe, and the shop owns at least one.
+- A box says Ask only if no size in stock fits all of it. The fallback is another size, and is missing
   only if no other fits all of the box. The two are the most owned of those that fit.
-- Everyone between a sheet's edges is named by exactly one of its rows' headings, and one column's.
-- Everyone is named by exactly one of a chart's sheets' titles, and no other sheet has a row whose
-  heading names them. Each title after the first begins where its sheet's first row does.
-- A last row includes its end, unless it reaches the next sheet.
-- A chart keeps to its limit on sheets, and each sheet to its limits on rows and columns. There is a
-  chart if any size in stock fits the smallest box.
+- Going by the headings, everyone between a sheet's edges is in exactly one row and one column.
+- Going by the titles, everyone belongs to exactly one of a chart's sheets, and no other sheet has a
+  row for them. Each title after the first begins where its sheet's first row does.
+- A sheet's last row includes its upper end, unless the next sheet begins there.
+- A chart keeps to its limit on sheets, and each sheet to its limits on rows and columns.
+- There's a chart whenever a size in stock takes in a whole step of both measurements. A step is a
+  centimeter, half an inch, a kilogram or a pound. That any of its boxes is filled is only tested.
 
 The manager's lists:
 
 - The lost people are exactly those whom the stock fits and the chart offers nothing. Each is listed
   once, under the first size in stock that fits them.
-- Everyone whom the stock fits is either offered a size on the sheet whose title names them, or
-  listed as lost, and never both.
-- A box with no fallback is matched with just the other sizes in stock that fit part of it.
-- The sizes that aren't on a chart are exactly those in stock that no box names.
+- Everyone whom the stock fits is either offered a size on their own sheet or listed as lost, and
+  never both.
+- For a box with a first choice but no fallback, the list has exactly the other sizes in stock that
+  fit part of it.
+- The sizes listed as left off a chart are exactly those in stock that no box names.
 - A chart's percentage is the area of its filled boxes, out of that and the lost area, rounded down.
-  It's 100 exactly when nobody is lost.
+  So it counts measurements, and not customers. It's 100 exactly when nobody is lost.
 - The people nothing fits are exactly those whom no size in stock fits, each listed once.
 
 Saving:
 
 - A run that exits with 1 or 2 saves no page, and one that fails to save a page exits with 3.
 
-Checked as the program runs: the lines that the search proposes are in rising order, and its
-sheets don't overlap.
+Checked on every run, and not proved: the lines chosen between rows and columns are in rising order,
+and the chosen sheets don't overlap. If not, the run stops before it saves any page.
 
 Only tested:
 
 - Splitting the stock file into rows, names, numbers and units. That includes finding its separator,
-  refusing stray quotes, dropping characters that don't show, and which spellings mean which unit.
+  refusing stray quotes, dropping extra spaces and characters that don't show, and which spellings
+  mean which unit.
+- That each size gets its own row's ranges, under the right measurements, and that all the rows of a
+  kind of gear have to fill in the same two.
 - That a file with a size on several rows is accepted, that the size keeps its first row's place, and
   which line a mistake is reported by. test/printed_pages.py shares stocks out over several rows, and
   compares their pages with those of a file that has the totals typed in.
@@ -175,20 +181,22 @@ Only tested:
 - The edition code, and the lines that a run prints. The sizes that are left off, each size's total,
   and whether `--close-gaps` would widen one in stock, are proved, but putting them on those lines
   isn't.
-- Putting the words, names and lists in their places on the pages. test/printed_pages.py reads back
-  every chart, tag, list and percentage, and checks them against the stock file in exact numbers. Its
-  stocks have up to three kinds of gear and 30 sizes of each, in every unit. For `--close-gaps`, it
-  also compares the pages with those of a file that has the closed ranges typed in.
-- Where the lines go, `--min-gain`, and that a chart has any filled box at all. The search may miss
-  the best layout, which can only cost coverage or clutter. It matches trying every layout on small
-  stocks, and test/real_shops.py checks that it finds the best for 30 shops with five makers and 25
-  sizes each. slow/best_scores.py works out those best scores exactly, in a minute or so.
+- Putting the words, names and lists in their places on the pages. That includes leaving out no gear
+  or tag, and that each list of lost coverage is for the chart that's printed. test/printed_pages.py
+  reads back every chart, tag, list and percentage, and checks them against the stock file in exact
+  numbers. Its stocks have up to three kinds of gear and 30 sizes of each, in every unit. For
+  `--close-gaps`, it also compares the pages with those of a file that has the closed ranges typed in.
+- Where the lines go, and `--min-gain`. The search may miss the best layout, which can only lose
+  coverage or add clutter. It matches trying every layout on small stocks, and test/real_shops.py
+  checks that it finds the best for 30 shops with five makers and 25 sizes each. slow/best_scores.py
+  works out those best scores exactly, in a minute or so.
 - Where the splits go, how many sheets are used, and that none begins or ends with a row of Ask.
   test/best_splits.py compares the number of sheets and their score with trying every split and
   layout, on some 500 small stocks. Where a sheet is added for a size that was left off, it only
-  checks that the size is shown and the score is higher. On stocks like a real shop's, about one
-  chart in ten missed the best splits, by under 1% of its score. A stock with hundreds of different
-  range ends gets a rougher search. test/many_sheets.sh checks that 500 sizes take under a minute.
+  checks that the size is shown and the score is higher. On rare stocks, allowing more sheets lowers
+  the coverage. On stocks like a real shop's, about one chart in ten missed the best splits, by under
+  1% of its score. A stock with hundreds of different range ends gets a rougher search.
+  test/many_sheets.sh checks that 500 sizes take under a minute.
 - The choice between sizes that are equally well stocked, and the drawing.
 - That the stock file is never replaced, and that a failing disk leaves each page old or new.
 
