@@ -59,3 +59,49 @@ None of these is counted as a bug. Each run exits with 0, and has the headings a
        W,M0,B,6,10,108-120 cm,13-33 kg
        W,M2,B,8,50,68-80 in,84-85 kg
        W,M0,B,9,10,195-196 cm,99-159 kg
+
+## 2027-01-09, second review, at 979b2bf
+One new bug: a damaged line end after the headings loses the first row, with no warning. It needs a
+file that was joined or edited by hand. The code is as it was for the review above, so that review's
+bug and six questions are still open. There are no new questions.
+
+### What was tried
+- 330 shops with 2 to 40 makers, children's sizes and whole-number gaps, at 1 to 10 sheets, with and
+  without `--close-gaps`. Each was run again with one thing changed:
+  - Multiplying every count by 1,000, or adding a model with none owned, changed no chart.
+  - One more sheet, or `--rows 12 --columns 9 --min-gain 0`, never lowered the score.
+  - Swapping the two measurements of a one-sheet chart never changed its score.
+  - Shuffling the rows changed the score once, by 0.5%, with 40 makers.
+- In those shops, no chart had two rows or columns alike side by side, or an edge that only says Ask.
+  The lost-coverage drawings match the boxes and the lists. With up to 12 makers, every page was read
+  back.
+- 1,296 mixes of line ends and blank lines, and some 60 more odd files: quotes typed by hand, UTF-16,
+  NUL bytes, cells in the wrong column, a row of totals, and the line that a mistake is reported by.
+- Some 35 command lines, with odd folder names, missing parent folders and the largest options.
+- 600 runs that were sent an interrupt or killed at a random moment. Each page was whole, though some
+  folders had both old and new ones. The next run mended that, and removed what was left behind.
+- 4,500 sizes at four sheets, 60 kinds of gear at three, and 20,500 near-identical sizes each took
+  under 30 s. A million blank rows, or 16,384 columns, took at most 2 s.
+- Not tried: how the pages look or print, since there was no browser. So nobody knows yet whether a
+  chart of 8 rows with long names fits on one piece of paper.
+
+### Bugs
+**1. A first row that's joined to the headings is lost, and the run exits with 0.** This happens when
+a file of headings with no final newline is put in front of a file of rows:
+
+    printf 'gear,maker,model,size,owned,Height,Weight,Torso,Hips' > stock.csv
+    echo 'Wetsuits,Tidewell,Breaker,M,6,170-180 cm,65-78 kg' >> stock.csv
+    echo 'Wetsuits,Tidewell,Breaker,M,4,170-180 cm,65-78 kg' >> stock.csv
+
+- Right answer: refuse the file by line 1, since "170-180 cm" and "65-78 kg" aren't headings. The
+  ticket says that every piece of gear in an accepted file is counted exactly once, and this file has
+  ten. The program does refuse a first row that a stray quote joins to the headings, and two later
+  rows that are joined to each other.
+- What it did: it exits with 0, the tag says "4 owned", and there's no "is on 2 rows" line. Nothing
+  in the summary or on any page shows that a row was dropped. Only if a chart uses the last column is
+  there a sign, in a heading such as "WeightWetsuits".
+- A size that's on one row vanishes. With the first line end deleted from example/stock.csv, Tidewell
+  Breaker XS is lost, and the wetsuits' metric coverage goes up from 90% to 94%.
+- The first row is lost in the same way if the headings end with a lone CR, in a file that has LF or
+  CRLF elsewhere and begins with a blank line. Of the 1,296 mixes, those 75 were the only ones that
+  were accepted with a row missing.
