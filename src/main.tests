@@ -494,6 +494,20 @@ test "a mistake in a size's later row is reported by its own line" with scenario
   })
 }
 
+test "feet with a decimal point are refused" with scenarios {
+  with_tool(() => {
+    write_stock([
+      `Wetsuits,Tidewell,Breaker,M,5,5'7"-5'10",150-170 lb`,
+      "Wetsuits,Tidewell,Breaker,L,5,5.10-6.2 ft,170-190 lb",
+    ])
+    expect run_command("stock.csv out") == failure(
+      1,
+      `stock.csv:3: Height is 5.10-6.2 ft: feet have to be whole: write 5'10" or 70 in`,
+    )
+    expect read_file("out/charts-customary.html") is none
+  })
+}
+
 test "the largest total can be charted" with scenarios {
   with_tool(() => {
     half = "Wetsuits,Tidewell,Breaker,M,{1 << 55},170-180 cm,65-78 kg"
