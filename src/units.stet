@@ -115,6 +115,9 @@ spec fn End.meaning(self, unit: Unit) -> Int {
   @number.units * unit.thousandth + inches * Unit.inch.thousandth
 }
 
+// People write 5.10 ft for 5'10" as well as for a decimal, so only whole feet have one meaning.
+spec fn End.is_clear(self, unit: Unit) -> Bool { unit != :foot or @number.units % 1000 == 0 }
+
 fn End.amount(self, unit: Unit) -> Amount {
   var exact = i128(@number.units) * unit.thousandth
   if @inches is some(inches) { exact += i128(inches.units) * Unit.inch.thousandth }
@@ -133,10 +136,12 @@ fn range_between(low: End, high: End) -> Range {
       and result.dimension == (low.unit else unit).dimension
   }
 
-  // A range is accepted if its units are clear, and it rises and is within the limit.
+  // A range is accepted if its numbers and units are clear, and it rises and is within the limit.
   claim succeeds
     == (high.unit is some(unit)
       and (low.unit is not none or high.inches is none)
+      and low.is_clear(low.unit else unit)
+      and high.is_clear(unit)
       and (low.unit else unit).dimension == unit.dimension
       and low.meaning(low.unit else unit) < high.meaning(unit) <= unit.dimension.limit)
 

@@ -104,6 +104,27 @@ test "however feet and inches are spelled and spaced, they're never read as anot
   }
 }
 
+// 5.10 may be a decimal or 5'10". Only a number that means one length either way may be read.
+test "a number of feet is read only if it's the same as a decimal and as feet and inches" {
+  foot = each("ft", " FT.", " foot", " feet", "'", "’", "′")
+  for after_point in ["", "0", "00", "001", "05", "1", "10", "11", "5", "50", "999"] {
+    feet = "5.{after_point}"
+    is_clear = after_point.chars.all(digit => digit == '0')
+    for (written, inches) in [
+      ("{feet}-7{foot}", "60-84 in"),
+      ("{feet}{foot}-84 in", "60-84 in"),
+      ("{feet}{foot} 2.5 in to 7{foot}", "62.5-84 in"),
+      ("4-{feet}{foot}", "48-60 in"),
+      ("47.5 in-{feet}{foot}", "47.5-60 in"),
+      ("4{foot}-{feet}{foot}2\"", "48-62 in"),
+    ] {
+      read = some(parse_range(written)) catch _ { none }
+      meant = if is_clear { some(parse_range(inches)) } else { none }
+      expect (written, read) == (written, meant)
+    }
+  }
+}
+
 table Piece | text: Str {
   zero      | "0"
   seven     | "7"
