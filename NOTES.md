@@ -65,6 +65,7 @@
 - A range needs two different ends and a unit, with a decimal point and up to three decimals. For
   "up to 80 kg", enter 0-80 kg. Shoe sizes don't convert exactly, so enter a boot's length.
 - A point between feet and inches, as in 6'.5" or 6ft.5in, is refused, since it has two readings.
+- 5.0 ft is whole, so it's accepted. Feet that aren't whole are refused even if inches follow.
 - A length over 10 m or a weight over 1,000 kg is refused as a slip.
 - Names of gear, columns and sizes are matched ignoring case and extra spaces.
 - Rows with the same gear, maker, model and size are one size, with its first row's spelling and place

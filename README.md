@@ -64,7 +64,9 @@ Save a spreadsheet as CSV, with a row for each size, or for each purchase of it:
 Every column after the five fixed ones is a measurement, named as you like. Each kind of gear fills
 in two of them: the left one becomes its chart's rows, and the right one its columns. Copy each
 range as the maker gives it, in mm, cm, m, in, ft, kg or lb. Both ends count as fitting. Leave units
-out of the headings, which are printed on both systems' charts. 5.8 ft is a decimal, and isn't 5'8".
+out of the headings, which are printed on both systems' charts.
+
+Feet have to be whole, since 5.10 ft could be a decimal or 5'10". Write 5'10", 5'6.5" or 5-6 ft.
 
 A size may be on several rows, anywhere in the file. Rows with the same gear, maker, model and size,
 ignoring case and extra spaces, are one size, and their counts are added up. It keeps its first row's
@@ -108,6 +110,7 @@ Units and words:
 
 - A maker's numbers are converted exactly, by the units' definitions. A unit is the same size when
   it's printed as when it's read, and a chart is in its own system's units.
+- A number that's read as feet is refused unless it's whole.
 - A heading, such as "170 to under 175 cm", describes exactly the people in its row or column.
   src/wording.stet says how the words are read.
 - A range on a list is exact too, except that an end marked ≈ is rounded outward by less than a tenth

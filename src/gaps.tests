@@ -36,7 +36,7 @@ test "the amounts count, however they're typed and in whatever order" {
     by_height(["160-170 cm", "170-179 cm"]),
   )
   expect closes_to(
-    by_height(["160-165.1 cm", "5.5-6 ft"]),
+    by_height(["160-165.1 cm", "5 ft 6 in to 6 ft"]),
     by_height(["160 cm-65.5 in", "65.5-72 in"]),
   )
 }

@@ -277,12 +277,8 @@ fn only_mistake(line: Int, message: Str) -> Mistakes {
 fn is_line_break(c: Char) -> Bool { c is '\n' | '\r' }
 
 fn holds_a_range(cell: Str, separator: csv.Separator) -> Bool {
-  for part in unicode.split_where(cell, c => c == Char(separator) or is_line_break(c)) {
-    _ = units.parse_range(part) catch _ { continue }
-    return true
-  }
-
-  false
+  parts = unicode.split_where(cell, c => c == Char(separator) or is_line_break(c))
+  parts.any(part => units.is_range(part))
 }
 
 // CSV makes one cell of all that's between two stray quotes, such as ditto marks on two rows. This

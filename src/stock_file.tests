@@ -245,7 +245,7 @@ test "an open quote in the headings doesn't swallow the first size" {
 test "nor does it when the size's only range comes right after the line break" {
   rows = """
     Height,Weight,gear,maker,model,size,owned,"Torso
-    60-70 in,",Wetsuits,Tidewell,Breaker,M,6
+    {each("60-70 in", "5.5-6 ft")},",Wetsuits,Tidewell,Breaker,M,6
     65-75 in,68-77 kg,Wetsuits,Tidewell,Breaker,L,6
     """
 

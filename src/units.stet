@@ -50,6 +50,7 @@ pub type RangeError =
   | no_unit
   | unknown_unit(Text)
   | unclear_point
+  | decimal_feet
   | too_many_inches
   | mixed_dimensions
   | too_large(Dimension)
@@ -63,6 +64,7 @@ RangeError is Shown {
       :no_unit => "the range needs a unit: mm, cm, m, in, ft, kg or lb"
       :unknown_unit(name) => "{name} isn't a unit: use mm, cm, m, in, ft, kg or lb"
       :unclear_point => "a point after a unit can be read two ways: write 6'0.5\" or 6'5\""
+      :decimal_feet => "feet have to be whole: write 5'10\" or 70 in"
       :too_many_inches => "the inches after feet have to be under 12"
       :mixed_dimensions => "one end is a length and the other is a weight"
       :too_large(dimension) => "that's more than {dimension.limit_text}"
@@ -119,6 +121,7 @@ spec fn End.meaning(self, unit: Unit) -> Int {
 spec fn End.is_clear(self, unit: Unit) -> Bool { unit != :foot or @number.units % 1000 == 0 }
 
 fn End.amount(self, unit: Unit) -> Amount {
+  if unit is :foot and @number != @number.round(0, :down) { fail RangeError.decimal_feet }
   var exact = i128(@number.units) * unit.thousandth
   if @inches is some(inches) { exact += i128(inches.units) * Unit.inch.thousandth }
   if exact > unit.dimension.limit { fail RangeError.too_large(unit.dimension) }
@@ -164,4 +167,10 @@ pub fn parse_range(text: Str) -> Range {
     .replace(" to ", "-")
   [low_text, high_text] = plain.split('-').list() else fail RangeError.not_a_range
   range_between(parse_end(low_text), parse_end(high_text))
+}
+
+// Decimal feet are refused for having two readings, but either way they're a range.
+pub fn is_range(text: Str) -> Bool {
+  _ = parse_range(text) catch e { return e is :decimal_feet }
+  true
 }

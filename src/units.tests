@@ -47,7 +47,12 @@ test "every way to write a unit means that unit" {
   )
 
   for name in names.words() {
-    expect parse_range("1-2.5 {name}").span == Span { low: nanos, high: nanos * 5 / 2 }
+    expect parse_range("1-3 {name}").span == Span { low: nanos, high: nanos * 3 }
+    if names.starts_with("ft") {
+      expect parse_range("1-2.5 {name}") fails :decimal_feet
+    } else {
+      expect parse_range("1-2.5 {name}").span == Span { low: nanos, high: nanos * 5 / 2 }
+    }
   }
 }
 
@@ -98,7 +103,7 @@ test "however feet and inches are spelled and spaced, they're never read as anot
         read = some(parse_range("{written}-20 ft").span.low) catch _ { none }
         has_loose_point = inches.starts_with(".") or "{foot}{middle}".ends_with(".")
         if has_loose_point and read is none { continue }
-        expect (written, read) == (written, some(meant))
+        expect (written, read) == (written, if feet_thousandths % 1000 == 0 { meant } else { none })
       }
     }
   }
@@ -116,7 +121,7 @@ test "a number of feet is read only if it's the same as a decimal and as feet an
       ("{feet}{foot} 2.5 in to 7{foot}", "62.5-84 in"),
       ("4-{feet}{foot}", "48-60 in"),
       ("47.5 in-{feet}{foot}", "47.5-60 in"),
-      ("4{foot}-{feet}{foot}2\"", "48-62 in"),
+      ("4{foot}-{feet}{foot} 2\"", "48-62 in"),
     ] {
       read = some(parse_range(written)) catch _ { none }
       meant = if is_clear { some(parse_range(inches)) } else { none }

@@ -4,6 +4,7 @@
 It tries people who are on, just under and just over every number in the file and on the pages.
 """
 import csv
+import math
 import random
 import re
 from decimal import Decimal
@@ -321,6 +322,8 @@ def mixed_range(rng, units, is_sliver):
     high = low + (Decimal(rng.randint(1, 9)) / 1000 if is_sliver else grain * rng.randint(1, 4))
     if not is_sliver and rng.random() < 0.05:
         low = Decimal(0)
+    if unit == "ft":  # Feet have to be whole.
+        low, high = math.floor(low), math.ceil(high)
     if unit == "feet and inches":
         form = rng.choice(["{}'{}\"-{}'{}\"", "{} ft {} in to {} ft {} in"])
         return form.format(*divmod(low, 12), *divmod(high, 12))
@@ -351,9 +354,9 @@ def write_lines(path, measured, lines):
 
 
 def typed(span, units):
-    """Writes each end in the first of the units that gives it exactly."""
+    """Writes each end in the first of the units that gives it exactly. Feet have to be whole."""
     def end(amount):
-        unit = next(unit for unit in units if amount * 1000 % UNITS[unit] == 0)
+        unit = next(u for u in units if amount * (1 if u == "ft" else 1000) % UNITS[u] == 0)
         return f"{Decimal(amount) / UNITS[unit]} {unit}"
 
     return f"{end(span.low)}-{end(span.high)}"
