@@ -508,6 +508,23 @@ test "feet with a decimal point are refused" with scenarios {
   })
 }
 
+test "a first row that's joined to the headings is refused" with scenarios {
+  with_tool(() => {
+    (start, line_end, line) = each(("", "", 1), ("\n", "\r", 2))
+    write_file(
+      "stock.csv",
+      "{start}gear,maker,model,size,owned,Height,Weight,Torso,Hips{line_end}"
+        + "Wetsuits,Tidewell,Breaker,M,6,170-180 cm,65-78 kg\n"
+        + "Wetsuits,Tidewell,Breaker,M,4,170-180 cm,65-78 kg\n",
+    )
+    expect run_command("stock.csv out") == failure(
+      1,
+      "stock.csv:{line}: 170-180 cm is among the headings: each row needs a line of its own",
+    )
+    expect read_file("out/rack-tags.html") is none
+  })
+}
+
 test "the largest total can be charted" with scenarios {
   with_tool(() => {
     half = "Wetsuits,Tidewell,Breaker,M,{1 << 55},170-180 cm,65-78 kg"
