@@ -299,6 +299,42 @@ test "wherever two stray quotes fall, the file is refused or has a size for each
   }
 }
 
+test "whatever ends each line, the file is refused or every piece is counted once" {
+  separator = each(",", ";", "\t")
+  ranges = each(
+    "60-70 in,68-77 kg",
+    `5'-5'10",2'-3'`,
+    "5.10'-6.2',2.5'-3'",
+    "170-180,68-77",
+    `5'12"-6'2",9-11 stone`,
+  )
+
+  // Any column can come first, and there may be a spare one at the end.
+  turn = each(0..7)
+  width = each(7, 8)
+  rows: List<Text> = [
+    "gear,maker,model,size,owned,Height,Weight,Torso",
+    "Wetsuits,Tidewell,Breaker,S,1,{ranges},",
+    "Wetsuits,Kelp Co,Otter,L,2,60-70 in,68-77 kg,",
+    "Wetsuits,Kelp Co,Otter,L,4,60-70 in,68-77 kg,",
+  ]
+  lines: List<Text> = rows.map(row => {
+    written: List<Text> = row.split(',').map(cell => copy cell)
+    (written[turn..7] + written[..turn] + written[7..width]).join(separator)
+  })
+
+  line_ends = ["\n", "\r\n", "\r", "", separator]
+  for start in line_ends {
+    for first in line_ends {
+      for second in line_ends {
+        text = "{start}{lines[0]}{first}{lines[1]}{second}{lines[2]}\n{lines[3]}\n"
+        gear = parse(text) catch _ { continue }
+        expect (text, gear.sum(kind => kind.items.sum(item => item.owned))) == (text, 7)
+      }
+    }
+  }
+}
+
 test "a damaged file is refused, or gives sizes that have names" (position: u16, new_byte: u8?) {
   var bytes = copy (header + suit + "Packs,Fell,Ridge,S,0,5'7\"-6',,15-17 in\n").bytes
   at = Int(position) % bytes.size
