@@ -82,5 +82,7 @@
 - Characters that don't show, such as zero-width spaces and joiners, are dropped from every cell.
 - The stock file is UTF-8, and may be separated by commas, semicolons or tabs.
 - A quoted cell that runs on into the next row is refused, since it comes from two stray quotes.
+- A heading that only looks like a range, such as 170-180 or 2026-27, is refused if another is like
+  it or is a whole number, since together they're most likely a row.
 - A run replaces the five pages, and touches nothing else in the folder. It refuses to replace the
   stock file.

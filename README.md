@@ -66,6 +66,8 @@ in two of them: the left one becomes its chart's rows, and the right one its col
 range as the maker gives it, in mm, cm, m, in, ft, kg or lb. Both ends count as fitting. Leave units
 out of the headings, which are printed on both systems' charts.
 
+A range among the headings is refused, since it means that a row has been joined to them.
+
 Feet have to be whole, since 5.10 ft could be a decimal or 5'10". Write 5'10", 5'6.5" or 5-6 ft.
 
 A size may be on several rows, anywhere in the file. Rows with the same gear, maker, model and size,
@@ -172,8 +174,8 @@ and the chosen sheets don't overlap. If not, the run stops before it saves any p
 Only tested:
 
 - Splitting the stock file into rows, names, numbers and units. That includes finding its separator,
-  refusing stray quotes, dropping extra spaces and characters that don't show, and which spellings
-  mean which unit.
+  refusing stray quotes and a row that's joined to the headings, dropping extra spaces and
+  characters that don't show, and which spellings mean which unit.
 - That each size gets its own row's ranges, under the right measurements, and that all the rows of a
   kind of gear have to fill in the same two.
 - That a file with a size on several rows is accepted, that the size keeps its first row's place, and

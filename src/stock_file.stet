@@ -252,6 +252,15 @@ fn Stock.add(edit self, row: Row) {
   }
 }
 
+// A range among the headings means that a row was taken for more of them, and would be lost. A
+// mistyped one could be a heading such as 2026-27, so it takes a row's count or other range too.
+fn range_among(headings: [Text]) -> Text? {
+  if headings.first_where(name => units.is_range(name)) is some(range) { return range }
+  mistyped = headings.filter(name => units.looks_like_range(name))
+  has_count = headings.any(name => name.parse_digits(10) is not none)
+  if has_count or mistyped.size >= 2 { mistyped.first() } else { none }
+}
+
 fn check_header(line: Int, names: [Text]) {
   keys = names.map(name => unicode.name_key(name))
   var all = List<Mistake>()
@@ -267,6 +276,11 @@ fn check_header(line: Int, names: [Text]) {
     }
   }
 
+  if range_among(names) is some(range) {
+    message = "{range} is among the headings: each row needs a line of its own"
+    all.push(Mistake { line, message })
+  }
+
   if not all.is_empty() { fail Mistakes { all } }
 }
 
@@ -276,9 +290,9 @@ fn only_mistake(line: Int, message: Str) -> Mistakes {
 
 fn is_line_break(c: Char) -> Bool { c is '\n' | '\r' }
 
-fn holds_a_range(cell: Str, separator: csv.Separator) -> Bool {
-  parts = unicode.split_where(cell, c => c == Char(separator) or is_line_break(c))
-  parts.any(part => units.is_range(part))
+// The cells that this one would be, if it weren't in quotes.
+fn unquoted(cell: Str, separator: csv.Separator) -> List<Text> {
+  unicode.split_where(cell, c => c == Char(separator) or is_line_break(c)).map(part => tidy(part))
 }
 
 // CSV makes one cell of all that's between two stray quotes, such as ditto marks on two rows. This
@@ -287,8 +301,10 @@ fn runs_into_next(row: [Text], separator: csv.Separator, is_header: Bool) -> Boo
   broken = row.filter(cell => cell.chars.any(c => is_line_break(c)))
   if broken.is_empty() { return false }
 
-  // Any text can be a heading, so the rest of a row could pass for more of them.
-  if is_header { return row.any(cell => holds_a_range(cell, separator)) }
+  // Almost any text can be a heading, so the rest of a row could pass for more of them.
+  if is_header {
+    return range_among(row.flat_map(cell => unquoted(cell, separator))) is not none
+  }
 
   // A size is only accepted if its cells line up again, which leaves a row's worth in that one.
   broken.any(cell => cell.split(separator).count() >= fixed_columns.size + 2)

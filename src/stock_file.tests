@@ -252,6 +252,24 @@ test "nor does it when the size's only range comes right after the line break" {
   expect mistakes(rows) == ["1: a quote isn't closed until a later row"]
 }
 
+test "nor does it when the size's ranges are mistyped" {
+  first = "Wetsuits,Tidewell,Breaker,22\",6,170-178,68-77\n"
+  expect mistakes(header.replace("Torso", `"Torso`) + first + suit)
+    == ["1: a quote isn't closed until a later row"]
+}
+
+test "a range can't be a heading, even of an empty column" {
+  range = each("15-17 in", "15 TO 17 inch", `5'7"-6'`, "5.5-6 feet")
+  expect mistakes("\n" + header.replace("Torso", range) + suit)
+    == ["2: {range} is among the headings: each row needs a line of its own"]
+}
+
+test "other headings can have numbers and dashes" {
+  names =
+    each("2026-2027", "2026,2027", "Ages 8-12,Ages 13-16,2027", "3D-scan,3D-fit", "Hip to knee")
+  expect parse(header.replace("Torso", names) + suit) == parse(header + suit)
+}
+
 test "a quoted heading can have a line break and a comma" {
   expect parse(header.replace("Weight", "\"Weight,\ndressed\"") + suit)[0].column.name
     == "Weight, dressed"

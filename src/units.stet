@@ -159,12 +159,12 @@ fn range_between(low: End, high: End) -> Range {
   Range { dimension: high_unit.dimension, span: Span { low: from, high: to } }
 }
 
+fn plainly(text: Str) -> Text {
+  text.lower_ascii().replace("\u{a0}", " ").replace("–", "-").replace("—", "-").replace(" to ", "-")
+}
+
 pub fn parse_range(text: Str) -> Range {
-  plain = text.lower_ascii()
-    .replace("\u{a0}", " ")
-    .replace("–", "-")
-    .replace("—", "-")
-    .replace(" to ", "-")
+  plain = plainly(text)
   [low_text, high_text] = plain.split('-').list() else fail RangeError.not_a_range
   range_between(parse_end(low_text), parse_end(high_text))
 }
@@ -173,4 +173,11 @@ pub fn parse_range(text: Str) -> Range {
 pub fn is_range(text: Str) -> Bool {
   _ = parse_range(text) catch e { return e is :decimal_feet }
   true
+}
+
+// Whether there are two ends that begin with digits, as in 170-180 or 9-11 stone.
+pub fn looks_like_range(text: Str) -> Bool {
+  plain = plainly(text)
+  ends = plain.split('-').list()
+  ends.size == 2 and ends.all(end => end.trim().get(0) is some('0'..='9'))
 }
