@@ -525,6 +525,42 @@ test "a first row that's joined to the headings is refused" with scenarios {
   })
 }
 
+test "a curly apostrophe doesn't make a size its own fallback" with scenarios {
+  with_tool(() => {
+    write_stock([
+      "Wetsuits,O'Neill,Reactor,M,4,170-180 cm,65-78 kg",
+      "Wetsuits,O’Neill,Reactor,M,6,170-180 cm,65-78 kg",
+      "Wetsuits,Tidewell,Breaker,M,3,170-180 cm,65-78 kg",
+    ])
+    expect run_command("stock.csv out") == success([
+      "Wetsuits, metric: 1 row by 1 column, covering 100% of what the stock fits",
+      "Wetsuits, customary: 1 row by 1 column, covering 83% of what the stock fits",
+      "Wetsuits: O'Neill Reactor M is on 2 rows, 10 owned in all",
+    ])
+    expect page_text("rack-tags").count(`<div class="tag">`) == 2
+    expect page_text("rack-tags").contains("Wetsuits · 10 owned")
+    expect page_text("charts-metric")
+      .contains("O&#39;Neill Reactor <b>M</b></div><div class='fallback'>or Tidewell Breaker <b>M")
+  })
+}
+
+test "--close-gaps goes by a model's sizes, whichever dash its name has" with scenarios {
+  with_tool(() => {
+    write_file(
+      "stock.csv",
+      "gear,maker,model,size,owned,Torso,Hips\n"
+        + "Women’s packs,Fellgate,Ridge–X,S,5,16-17 in,26-40 in\n"
+        + "Women's packs,Fellgate,Ridge-X,M,9,18-19 in,26-40 in\n"
+        + "Women's packs,Fellgate,Ridge-X,S,2,16-17 in,26-40 in\n",
+    )
+    expect run_command("stock.csv out --close-gaps") == success([
+      "Women’s packs, metric: 3 rows by 1 column, covering 75% of what the stock fits",
+      "Women’s packs, customary: 2 rows by 1 column, covering 100% of what the stock fits",
+      "Women’s packs: Fellgate Ridge–X S is on 2 rows, 7 owned in all",
+    ])
+  })
+}
+
 test "the largest total can be charted" with scenarios {
   with_tool(() => {
     half = "Wetsuits,Tidewell,Breaker,M,{1 << 55},170-180 cm,65-78 kg"
