@@ -1,6 +1,7 @@
 // Reads the manager's spreadsheet, which has one or more rows for each size of each model.
 import csv
 import unicode
+import ./names { look_alike }
 import ./region { Region, Span }
 import ./stock { Gear, Item, Measurement }
 import ./units
@@ -86,6 +87,7 @@ pub proof fn no_size_twice(gear: Gear, earlier: Size, later: Size) {
   spec second = gear.items[later]
   claim (first.maker, first.model, first.size) != (second.maker, second.model, second.size)
   claim unicode.name_key(first.name()) != unicode.name_key(second.name())
+  claim not look_alike(first.name(), second.name())
 }
 
 fn name_keys(item: Item) -> (Text, Text, Text) {

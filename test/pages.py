@@ -16,6 +16,7 @@ INCH, POUND = int(Fraction("2.54") * CM), int(Fraction("0.45359237") * KG)
 UNITS = {"mm": CM // 10, "cm": CM, "m": 100 * CM, "in": INCH, "ft": 12 * INCH, "kg": KG, "lb": POUND}
 FAR = 10**17
 FIXED = ["gear", "maker", "model", "size", "owned"]
+MARKS = ["'‘’", '"“”', "-\u2010\u2011\u2012\u2013\u2014"]  # Each group counts as one in a name.
 SYSTEMS = ["metric", "customary"]
 TITLES = {"metric": "Metric", "customary": "US customary"}
 
@@ -102,8 +103,14 @@ def written_range(cell):
     return Span(*map(int, ends))
 
 
+def name_key(name):
+    for group in MARKS:
+        name = re.sub(f"[{group}]", group[0], name)
+    return " ".join(name.lower().split())
+
+
 def names_of(line):
-    return tuple(" ".join(line[column].lower().split()) for column in FIXED[:4])
+    return tuple(name_key(line[column]) for column in FIXED[:4])
 
 
 def read_stock(path):

@@ -10,9 +10,9 @@ import re
 from decimal import Decimal
 from pathlib import Path
 
-from pages import FAR, FIXED, SYSTEMS, TITLES, UNITS, Chart, Span
+from pages import FAR, FIXED, MARKS, SYSTEMS, TITLES, UNITS, Chart, Span
 from pages import body_rows, closed, read_chart, read_stock, run, sheets, text, wall_sheets
-from pages import written_range
+from pages import name_key, written_range
 
 
 def check_bands(bands, scale, limit, split=None):
@@ -73,7 +73,7 @@ def check_titles(gear, system, walls, grids):
 def check_colors(walls):
     colors = {}
     for color, model in re.findall("class='(tint.)'><div class='first'>(.*?) <b>", "".join(walls)):
-        assert colors.setdefault(model, color) == color, model
+        assert colors.setdefault(name_key(text(model)), color) == color, model
 
 
 def check_none_stranded(gear, system, grids):
@@ -347,7 +347,7 @@ def write_mixed_stock(path, rng):
 
 
 def write_lines(path, measured, lines):
-    with open(path, "w", newline="") as file:
+    with open(path, "w", newline="", encoding="utf-8") as file:
         writer = csv.DictWriter(file, FIXED + measured)
         writer.writeheader()
         writer.writerows(lines)
@@ -429,6 +429,20 @@ def retyped(line, rng):
     return other
 
 
+def with_other_marks(name, rng):
+    return "".join(rng.choice(next((group for group in MARKS if c in group), c)) for c in name)
+
+
+def write_marked_copy(path, copy, rng):
+    """Gives every name one mark from each group, which each row types in its own way."""
+    reader = csv.DictReader(Path(path).read_text().splitlines())
+    lines = [
+        line | {name: with_other_marks(line[name].strip() + "'s-\"X", rng) for name in FIXED[:4]}
+        for line in reader
+    ]
+    write_lines(copy, reader.fieldnames[len(FIXED) :], lines)
+
+
 def write_purchases(path, copy, rng):
     """Shares each size's count out over up to four rows. The further ones go anywhere below."""
     reader = csv.DictReader(Path(path).read_text().splitlines())
@@ -483,3 +497,11 @@ for write_stock in (write_random_stock, write_mixed_stock, write_whole_number_st
         options = rng.randint(1, 8), rng.randint(1, 7), 2, rng.random() < 0.5, rng.choice([1, 3])
         check("stock.csv", *options)
         check_as_if_totaled("stock.csv", "totals.csv", *options)
+
+for seed in range(12):
+    print("marked names, seed", seed)
+    rng = random.Random(seed)
+    write_whole_number_stock("totals.csv", rng)
+    write_purchases("totals.csv", "purchases.csv", rng)
+    write_marked_copy("purchases.csv", "stock.csv", rng)
+    check("stock.csv", close_gaps=seed % 2 == 0)
