@@ -9,7 +9,7 @@
 1. A size in a cell fits everyone in that cell, in metric and in customary units.
 2. Everyone within a sheet's edges is in exactly one of its rows and one of its columns.
 3. Staff are never sent for gear that the shop doesn't own, and a fallback is never the first choice
-   again.
+   again, however the apostrophes, quotes and dashes in its name are typed.
 4. A cell is empty, or has no fallback, only if no size, or no second size, fits all of it.
 5. Everyone whom the stock fits is either offered a size on their own sheet or listed for the manager.
 6. The list of people nothing fits has all of them, and nobody else, apart from rounding marked ≈.
@@ -67,7 +67,7 @@
 - A point between feet and inches, as in 6'.5" or 6ft.5in, is refused, since it has two readings.
 - 5.0 ft is whole, so it's accepted. Feet that aren't whole are refused even if inches follow.
 - A length over 10 m or a weight over 1,000 kg is refused as a slip.
-- Names of gear, columns and sizes are matched ignoring case and extra spaces.
+- Headings are matched as names are, so Waist-hip and Waist–hip are refused as two of one column.
 - Rows with the same gear, maker, model and size are one size, with its first row's spelling and place
   in the file's order. Their total is what the shop owns, on every page and in every choice.
 - A size's rows have to give exactly the same amounts, in any units, before any gap is closed. So

@@ -71,15 +71,24 @@ A range among the headings is refused, since it means that a row has been joined
 Feet have to be whole, since 5.10 ft could be a decimal or 5'10". Write 5'10", 5'6.5" or 5-6 ft.
 
 A size may be on several rows, anywhere in the file. Rows with the same gear, maker, model and size,
-ignoring case and extra spaces, are one size, and their counts are added up. It keeps its first row's
-spelling and place, and gets one rack tag. So that a row pasted twice gets noticed, the run prints a
-line for each such size:
+matched as below, are one size, and their counts are added up. It keeps its first row's spelling and
+place, and gets one rack tag. So that a row pasted twice gets noticed, the run prints a line for each
+such size:
 
     Wetsuits: Tidewell Breaker M is on 2 rows, 10 owned in all
 
 A size's rows have to give exactly the same ranges, though 1.7-1.8 m will do for 170-180 cm. A row
 that doesn't is a mistake. If the maker has changed the fit, give that purchase a model name of its
 own, such as Breaker 2027.
+
+Names are matched ignoring case and extra spaces, here and for `--close-gaps`. The marks within each
+of these groups count as the same, so O’Neill is O'Neill:
+
+- apostrophes: ' ‘ ’
+- quotes: " “ ”
+- hyphens and dashes: - and U+2010 to U+2014
+
+Other look-alikes, such as IŞIK and Işık, stay apart.
 
 ## Sizes that meet at whole numbers
 
@@ -123,8 +132,9 @@ Units and words:
 Adding up rows:
 
 - Every piece of gear in an accepted file is counted exactly once. What the shop owns of a size is
-  the sum of the rows with its gear, maker, model and size, ignoring case.
-- No row is skipped, and no two sizes of one kind of gear have the same name, ignoring case.
+  the sum of the rows with its gear, maker, model and size, as names are matched.
+- No row is skipped, and no two sizes of one kind of gear have names that match. Names that differ
+  only in the marks above always match. That other names stay apart is only tested.
 - Adding a row to a size leaves the size's spelling and ranges alone, and is refused if the row's
   ranges give different amounts. Refusing a row that has the same amounts in another column, such as
   Chest for Height, is only tested.

@@ -1,5 +1,5 @@
 // Lets a model's sizes meet where its maker gives whole numbers, such as 16-17 in and 18-19 in.
-import unicode
+import ./names { name_key }
 import ./region { Amount, Region, Span }
 import ./stock { Gear, Item }
 import ./units { Dimension, Unit }
@@ -109,9 +109,9 @@ type ModelKey = (Text, Text)
 
 fn model_key(item: Item) -> ModelKey {
   // The claims below use this key too, so this one keeps a slip here from changing them.
-  claim result == (unicode.name_key(item.maker), unicode.name_key(item.model))
+  claim result == (name_key(item.maker), name_key(item.model))
 
-  (unicode.name_key(item.maker), unicode.name_key(item.model))
+  (name_key(item.maker), name_key(item.model))
 }
 
 // The gaps in each of a model's two measurements.

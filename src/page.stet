@@ -1,6 +1,6 @@
 // What all the printed pages share.
 import markup
-import unicode
+import ./names { name_key }
 import ./stock { Item }
 
 const style: Html = embed "style.html"
@@ -32,7 +32,7 @@ pub fn tints(items: [Item]) -> List<Text> {
   var models = Map<Text, Int>(), classes = List<Text>()
   for item in items {
     count = models.size
-    model = unicode.name_key(item.model_name())
+    model = name_key(item.model_name())
     classes.push("tint{models.get_or_insert(model, count) % tint_count}")
   }
 

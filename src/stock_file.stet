@@ -1,7 +1,7 @@
 // Reads the manager's spreadsheet, which has one or more rows for each size of each model.
 import csv
 import unicode
-import ./names { look_alike }
+import ./names { look_alike, name_key }
 import ./region { Region, Span }
 import ./stock { Gear, Item, Measurement }
 import ./units
@@ -36,7 +36,7 @@ fn Row.required(self, column: Str) -> Text {
     column_at(column, @names) is some(at) and at < @cells.size and result == @cells[at]
   }
 
-  at = @names.find_where(name => unicode.name_key(name) == column)
+  at = @names.find_where(name => name_key(name) == column)
     else panic("the header was checked for each fixed column")
   if at >= @cells.size or @cells[at].is_empty() { fail @mistake("the {column} column is blank") }
   @cells[at]
@@ -60,7 +60,7 @@ fn Row.ranges(self) -> List<(Measurement, Span)> {
   var ranges = List<(Measurement, Span)>()
   for at, cell in @cells {
     name = @names.get(at) else ""
-    if cell.is_empty() or fixed_columns.has(unicode.name_key(name)) { continue }
+    if cell.is_empty() or fixed_columns.has(name_key(name)) { continue }
     if name.is_empty() { fail @mistake("{cell} is in a column that has no heading") }
     range = units.parse_range(cell) catch e { fail @mistake("{name} is {cell}: {e}") }
     ranges.push((Measurement { name, dimension: range.dimension }, range.span))
@@ -76,7 +76,7 @@ spec fn has_distinct_names(gear: Gear) -> Bool {
   }
 }
 
-fn key_of(item: Item) -> Text { unicode.name_key(item.name()) }
+fn key_of(item: Item) -> Text { name_key(item.name()) }
 
 // The harm to rule out: a size is entered again with another count or range, and a box gives it as
 // its own fallback.
@@ -86,12 +86,14 @@ pub proof fn no_size_twice(gear: Gear, earlier: Size, later: Size) {
   spec first = gear.items[earlier]
   spec second = gear.items[later]
   claim (first.maker, first.model, first.size) != (second.maker, second.model, second.size)
-  claim unicode.name_key(first.name()) != unicode.name_key(second.name())
-  claim not look_alike(first.name(), second.name())
+  claim name_key(first.name()) != name_key(second.name())
+    and not look_alike(first.name(), second.name())
+
+  names.look_alikes_match(first.name(), second.name())
 }
 
 fn name_keys(item: Item) -> (Text, Text, Text) {
-  (unicode.name_key(item.maker), unicode.name_key(item.model), unicode.name_key(item.size))
+  (name_key(item.maker), name_key(item.model), name_key(item.size))
 }
 
 spec fn row_count(all: [Gear]) -> Int { all.sum(gear => gear.items.sum(item => item.row_count)) }
@@ -100,11 +102,11 @@ spec fn row_count(all: [Gear]) -> Int { all.sum(gear => gear.items.sum(item => i
 type SizeKey = (Text, Text, Text, Text)
 
 spec fn column_at(column: Str, header: [Text]) -> Int? {
-  header.find_where(name => unicode.name_key(name) == column)
+  header.find_where(name => name_key(name) == column)
 }
 
 spec fn has_name_under(column: Str, key: Str, header: [Text], cells: [Text]) -> Bool {
-  column_at(column, header) is some(at) and at < cells.size and unicode.name_key(cells[at]) == key
+  column_at(column, header) is some(at) and at < cells.size and name_key(cells[at]) == key
 }
 
 // How many of one size a row of the file says that the shop owns.
@@ -126,14 +128,14 @@ spec fn written_total(key: SizeKey, header: [Text], rows: [(Int, List<Text>)]) -
 
 spec fn count_of(key: SizeKey, gear_key: Str, item: Item) -> Int {
   is_this_size = key.0 == gear_key
-    and key.1 == unicode.name_key(item.maker)
-    and key.2 == unicode.name_key(item.model)
-    and key.3 == unicode.name_key(item.size)
+    and key.1 == name_key(item.maker)
+    and key.2 == name_key(item.model)
+    and key.3 == name_key(item.size)
   if is_this_size { item.owned } else { 0 }
 }
 
 spec fn count_in(key: SizeKey, gear: Gear) -> Int {
-  gear.items.sum(item => count_of(key, unicode.name_key(gear.name), item))
+  gear.items.sum(item => count_of(key, name_key(gear.name), item))
 }
 
 spec fn total_owned(key: SizeKey, all: [Gear]) -> Int { all.sum(gear => count_in(key, gear)) }
@@ -141,11 +143,9 @@ spec fn total_owned(key: SizeKey, all: [Gear]) -> Int { all.sum(gear => count_in
 // A size's first line in the file, and its position among its gear's items.
 data Place { line: Int, at: Size }
 
-// The stock that's been read so far. Its maps are keyed by `unicode.name_key`.
+// The stock that's been read so far. Its maps are keyed by `name_key`.
 type Stock { gear: Map<Text, Gear> = Map(), places: Map<(Text, Text), Place> = Map() }
-  claim every key, gear in @gear {
-    key == unicode.name_key(gear.name) and has_distinct_names(gear)
-  }
+  claim every key, gear in @gear { key == name_key(gear.name) and has_distinct_names(gear) }
   claim every key, gear in @gear {
     every item in gear.items { @places.has((key, key_of(item))) }
   }
@@ -198,8 +198,7 @@ data Purchase { gear: Text, down: Measurement, across: Measurement, item: Item }
 fn Row.purchase(self) -> Purchase {
   claim if succeeds {
     result.item.row_count == 1 and every size: SizeKey {
-      count_of(size, unicode.name_key(result.gear), result.item)
-        == written_count(size, @names, @cells)
+      count_of(size, name_key(result.gear), result.item) == written_count(size, @names, @cells)
     }
   }
 
@@ -231,9 +230,9 @@ fn Stock.add(edit self, row: Row) {
   }
 
   Purchase { gear: name, down, across, item } = row.purchase()
-  spec named = unicode.name_key(name)
+  spec named = name_key(name)
   spec bought = item
-  key = (unicode.name_key(name), key_of(item))
+  key = (name_key(name), key_of(item))
   edit gear = @gear.get_or_insert(key.0, Gear { name, row: down, column: across, items: [] })
   if gear.row != down or gear.column != across {
     expected = "{described(gear.row)} and {described(gear.column)}"
@@ -264,7 +263,7 @@ fn range_among(headings: [Text]) -> Text? {
 }
 
 fn check_header(line: Int, names: [Text]) {
-  keys = names.map(name => unicode.name_key(name))
+  keys = names.map(name => name_key(name))
   var all = List<Mistake>()
   for column in fixed_columns {
     if not keys.has(column) {
@@ -319,7 +318,7 @@ fn splits_headings(text: Str, separator: csv.Separator) -> Bool {
   repaired = csv.repair(text, separator, leniency)
   var reader = csv.reader(repaired, separator)
   while reader.next() catch _ { false } {
-    keys = reader.row.map(cell => unicode.name_key(tidy(cell)))
+    keys = reader.row.map(cell => name_key(tidy(cell)))
     if keys.any(key => not key.is_empty()) { return fixed_columns.all(column => keys.has(column)) }
   }
 

@@ -85,6 +85,21 @@ test "different names that would read the same on a chart aren't added up" {
   ]
 }
 
+test "names that differ only in their marks are held to the same rules as any one name" {
+  first = suit.replace("Tidewell", "O'Neill")
+  later = suit.replace("Tidewell", "O’Neill")
+  expect mistakes(header + first + later.replace("178", "179"))
+    == ["3: O’Neill Breaker M is already on line 2, with a different range for Height"]
+  expect mistakes(
+    header + first + later.replace(",Breaker,M", " Breaker,M,T") + first.replace(",M,", ",M T,")
+  )
+    == [
+      "4: O'Neill Breaker M T is already on line 3, but split differently into maker, model and size",
+    ]
+  expect mistakes(header.replace("Torso", "Waist-hip,Waist–hip") + suit)
+    == ["1: there are two waist-hip columns"]
+}
+
 test "a total that's too large is a mistake in the row that takes it over" {
   most = 1 << 56
   nearly = header + suit.replace(",6,", ",{most - 6},")
