@@ -561,6 +561,38 @@ test "--close-gaps goes by a model's sizes, whichever dash its name has" with sc
   })
 }
 
+test "a heading that ends with a unit is refused" with scenarios {
+  with_tool(() => {
+    write_file(
+      "stock.csv",
+      "gear,maker,model,size,owned,Height,Weight (kg)\n"
+        + "Wetsuits,Tidewell,Breaker,M,4,170-180 cm,50-60 kg\n",
+    )
+    expect run_command("stock.csv out") == failure(
+      1,
+      "stock.csv:1: leave the unit out of Weight (kg), since both systems' charts print it",
+    )
+    expect read_file("out/charts-customary.html") is none
+  })
+}
+
+test "other headings, whole feet and decimal inches are accepted" with scenarios {
+  with_tool(() => {
+    write_file(
+      "stock.csv",
+      "gear,maker,model,size,owned,Height,Weight in boots,Foot\n"
+        + "Wetsuits,Tidewell,Breaker,One,4,5-6 ft,100-200 lb,\n"
+        + "Waders,Nordhav,Ford,M,3,5'6.5\"-6'0.5\",,9.5-10.5 in\n",
+    )
+    expect run_command("stock.csv out") == success([
+      "Wetsuits, metric: 1 row by 1 column, covering 92% of what the stock fits",
+      "Waders, metric: 1 row by 1 column, covering 38% of what the stock fits",
+      "Wetsuits, customary: 1 row by 1 column, covering 100% of what the stock fits",
+      "Waders, customary: 1 row by 1 column, covering 100% of what the stock fits",
+    ])
+  })
+}
+
 test "the largest total can be charted" with scenarios {
   with_tool(() => {
     half = "Wetsuits,Tidewell,Breaker,M,{1 << 55},170-180 cm,65-78 kg"
