@@ -285,6 +285,24 @@ test "other headings can have numbers and dashes" {
   expect parse(header.replace("Torso", names) + suit) == parse(header + suit)
 }
 
+test "a heading is refused just if its last word is a unit, whatever surrounds it" {
+  (words, is_unit) = each(
+    ("mm cm m in inches ft kg kgs lb lbs", true),
+    ("foot feet inch pounds arm shin boots bäm ba\u{308}m čin длина", false),
+  )
+  column = each("Weight", "Torso")  // No row fills in Torso.
+  is_upper = each(false, true)
+  for word in words.words() {
+    for before in ["", "Fit ", "Fit(", "Fit, ", "Fit_", "Fit–", "Fit2", "kg in ", "身長/"] {
+      for after in ["", ")", ".", "] 2", "*", "）"] {
+        heading = "{before}{if is_upper { unicode.upper(word) } else { word }}{after}"
+        lines = mistakes(header.replace(column, "\"{heading}\"") + suit).map(found => found[..2])
+        expect (heading, lines.join("")) == (heading, if is_unit { "1:" } else { "" })
+      }
+    }
+  }
+}
+
 test "a quoted heading can have a line break and a comma" {
   expect parse(header.replace("Weight", "\"Weight,\ndressed\"") + suit)[0].column.name
     == "Weight, dressed"
