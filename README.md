@@ -63,12 +63,13 @@ Save a spreadsheet as CSV, with a row for each size, or for each purchase of it:
 
 Every column after the five fixed ones is a measurement, named as you like. Each kind of gear fills
 in two of them: the left one becomes its chart's rows, and the right one its columns. Copy each
-range as the maker gives it, in mm, cm, m, in, ft, kg or lb. Both ends count as fitting. Leave units
-out of the headings, which are printed on both systems' charts.
+range as the maker gives it, in mm, cm, m, in, ft, kg or lb. Both ends count as fitting. Feet have
+to be whole, since 5.10 ft could be a decimal or 5'10". Write 5'10", 5'6.5" or 5-6 ft.
 
-A range among the headings is refused, since it means that a row has been joined to them.
-
-Feet have to be whole, since 5.10 ft could be a decimal or 5'10". Write 5'10", 5'6.5" or 5-6 ft.
+Leave units out of the headings, which are printed on both systems' charts. A heading is refused if
+its last word is mm, cm, m, in, inches, ft, kg, kgs, lb or lbs, ignoring case. A word is a run of
+letters, so Height(cm) is refused, and Weight in boots isn't. A range among the headings is refused
+too, since it means that a row has been joined to them.
 
 A size may be on several rows, anywhere in the file. Rows with the same gear, maker, model and size,
 matched as below, are one size, and their counts are added up. It keeps its first row's spelling and
@@ -184,8 +185,8 @@ and the chosen sheets don't overlap. If not, the run stops before it saves any p
 Only tested:
 
 - Splitting the stock file into rows, names, numbers and units. That includes finding its separator,
-  refusing stray quotes and a row that's joined to the headings, dropping extra spaces and
-  characters that don't show, and which spellings mean which unit.
+  refusing stray quotes, a row that's joined to the headings and a unit in a heading, dropping extra
+  spaces and characters that don't show, and which spellings mean which unit.
 - That each size gets its own row's ranges, under the right measurements, and that all the rows of a
   kind of gear have to fill in the same two.
 - That a file with a size on several rows is accepted, that the size keeps its first row's place, and

@@ -262,6 +262,15 @@ fn range_among(headings: [Text]) -> Text? {
   if has_count or mistyped.size >= 2 { mistyped.first() } else { none }
 }
 
+// These are fewer than a range may use, since Foot is a fair heading.
+const heading_units: List<Text> = ["mm", "cm", "m", "in", "inches", "ft", "kg", "kgs", "lb", "lbs"]
+
+fn ends_with_unit(heading: Str) -> Bool {
+  composed = unicode.nfc(heading)  // An accent that's typed separately mustn't end a word.
+  words = unicode.split_where(composed, c => not unicode.is_letter(c))
+  words.last_where(word => not word.is_empty()) is some(last) and heading_units.has(name_key(last))
+}
+
 fn check_header(line: Int, names: [Text]) {
   keys = names.map(name => name_key(name))
   var all = List<Mistake>()
@@ -280,6 +289,11 @@ fn check_header(line: Int, names: [Text]) {
   if range_among(names) is some(range) {
     message = "{range} is among the headings: each row needs a line of its own"
     all.push(Mistake { line, message })
+  } else {
+    for name in names.filter(name => ends_with_unit(name)) {
+      message = "leave the unit out of {name}, since both systems' charts print it"
+      all.push(Mistake { line, message })
+    }
   }
 
   if not all.is_empty() { fail Mistakes { all } }
