@@ -593,6 +593,17 @@ test "other headings, whole feet and decimal inches are accepted" with scenarios
   })
 }
 
+test "a row with its ranges swapped is blamed, and the next one isn't" with scenarios {
+  with_tool(() => {
+    write_stock([
+      "Wetsuits,Tidewell,Breaker,M,4,65-78 kg,170-180 cm",
+      "Wetsuits,Tidewell,Breaker,L,4,180-190 cm,78-92 kg",
+    ])
+    expect run_command("stock.csv out")
+      == failure(1, "stock.csv:2: Height is 65-78 kg, which is a weight")
+  })
+}
+
 test "the largest total can be charted" with scenarios {
   with_tool(() => {
     half = "Wetsuits,Tidewell,Breaker,M,{1 << 55},170-180 cm,65-78 kg"
