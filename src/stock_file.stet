@@ -76,6 +76,14 @@ spec fn has_distinct_names(gear: Gear) -> Bool {
   }
 }
 
+// Nobody's height is a weight, and nobody's weight is a length.
+spec fn makes_sense(measurement: Measurement) -> Bool {
+  match measurement.dimension {
+    :length => name_key(measurement.name) != "weight"
+    :weight => name_key(measurement.name) != "height"
+  }
+}
+
 fn key_of(item: Item) -> Text { name_key(item.name()) }
 
 // The harm to rule out: a size is entered again with another count or range, and a box gives it as
@@ -367,6 +375,10 @@ fn filled_rows(text: Str) -> List<(Int, List<Text>)> {
 pub fn parse(text: Str) -> List<Gear> {
   claim if succeeds {
     every gear in result { has_distinct_names(gear) }
+  }
+
+  claim if succeeds {
+    every gear in result { makes_sense(gear.row) and makes_sense(gear.column) }
   }
 
   // No row is passed over: each one under the headings is counted toward a size.

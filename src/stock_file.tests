@@ -207,6 +207,44 @@ test "every bad row is reported, with its line" {
   ]
 }
 
+type Ranges = right | swapped | two_lengths | two_weights
+
+test "a weight under Height or a length under Weight is blamed on just its own row" (
+  rows: List<Ranges>,
+) {
+  var text = header.replace("Height,Weight", each("Height,Weight", " HEIGHT ,weight"))
+  var wrong = List<Int>()
+  for at, row in rows {
+    ranges = match row {
+      :right => "170-180 cm,65-78 kg"
+      :swapped => "140-170 lb,5-6 ft"
+      :two_lengths => "170-180 cm,65-78 cm"
+      :two_weights => "170-180 kg,65-78 kg"
+    }
+
+    text.add("Wetsuits,Tidewell,Breaker,{at % 3},{at % 2},{ranges}\n")
+    if row != :right { wrong.push(at + 2) }
+  }
+
+  blamed = {
+    _ = parse(text + suit)
+    List<Int>()
+  } catch e {
+    e.all.map(mistake => mistake.line)
+  }
+
+  expect blamed == wrong
+}
+
+test "any other heading can have either, so long as its gear's rows agree" {
+  other = header.replace("Height,Weight", "Height in boots,Weight belt")
+  swapped = "Wetsuits,Tidewell,Breaker,L,6,68-77 kg,80-90 cm\n"
+  expect mistakes(other + swapped) == []
+  expect mistakes(other + suit + swapped) == [
+    "3: earlier rows of Wetsuits are measured by Height in boots (a length) and Weight belt (a weight)",
+  ]
+}
+
 test "a number that's likely a slip is refused, with the reason" {
   (typed, slip, reason) = each(
     ("170-178 cm", "170-1780 cm", "Height is 170-1780 cm: that's more than 10 m"),
