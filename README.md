@@ -71,6 +71,9 @@ its last word is mm, cm, m, in, inches, ft, kg, kgs, lb or lbs, ignoring case. A
 letters, so Height(cm) is refused, and Weight in boots isn't. A range among the headings is refused
 too, since it means that a row has been joined to them.
 
+A weight under a heading that's just Height, or a length under one that's just Weight, is a mistake
+in its own row. Under any other heading, a row is only compared with the earlier ones of its gear.
+
 A size may be on several rows, anywhere in the file. Rows with the same gear, maker, model and size,
 matched as below, are one size, and their counts are added up. It keeps its first row's spelling and
 place, and gets one rack tag. So that a row pasted twice gets noticed, the run prints a line for each
@@ -123,6 +126,8 @@ Units and words:
 - A maker's numbers are converted exactly, by the units' definitions. A unit is the same size when
   it's printed as when it's read, and a chart is in its own system's units.
 - A number that's read as feet is refused unless it's whole.
+- In an accepted file, a measurement that's just called Height is a length, and one that's just
+  called Weight is a weight.
 - A heading, such as "170 to under 175 cm", describes exactly the people in its row or column.
   src/wording.stet says how the words are read.
 - A range on a list is exact too, except that an end marked ≈ is rounded outward by less than a tenth

@@ -57,12 +57,22 @@ fn Row.owned(self) -> Size {
 
 // Every column but the fixed ones is a measurement, and a row fills in those that apply to it.
 fn Row.ranges(self) -> List<(Measurement, Span)> {
+  claim if succeeds {
+    every range in result { makes_sense(range.0) }
+  }
+
   var ranges = List<(Measurement, Span)>()
   for at, cell in @cells {
+    if cell.is_empty() { continue }
     name = @names.get(at) else ""
-    if cell.is_empty() or fixed_columns.has(name_key(name)) { continue }
+    key = name_key(name)
+    if fixed_columns.has(key) { continue }
     if name.is_empty() { fail @mistake("{cell} is in a column that has no heading") }
     range = units.parse_range(cell) catch e { fail @mistake("{name} is {cell}: {e}") }
+    if (key[..], range.dimension) is ("height", :weight) | ("weight", :length) {
+      fail @mistake("{name} is {cell}, which is a {range.dimension.name}")
+    }
+
     ranges.push((Measurement { name, dimension: range.dimension }, range.span))
   }
 
@@ -154,6 +164,7 @@ data Place { line: Int, at: Size }
 // The stock that's been read so far. Its maps are keyed by `name_key`.
 type Stock { gear: Map<Text, Gear> = Map(), places: Map<(Text, Text), Place> = Map() }
   claim every key, gear in @gear { key == name_key(gear.name) and has_distinct_names(gear) }
+  claim every _, gear in @gear { makes_sense(gear.row) and makes_sense(gear.column) }
   claim every key, gear in @gear {
     every item in gear.items { @places.has((key, key_of(item))) }
   }
@@ -204,6 +215,7 @@ fn Row.added_up(self, gear: Gear, place: Place, item: Item) -> Item {
 data Purchase { gear: Text, down: Measurement, across: Measurement, item: Item }
 
 fn Row.purchase(self) -> Purchase {
+  claim if succeeds { makes_sense(result.down) and makes_sense(result.across) }
   claim if succeeds {
     result.item.row_count == 1 and every size: SizeKey {
       count_of(size, name_key(result.gear), result.item) == written_count(size, @names, @cells)

@@ -201,7 +201,7 @@ test "every bad row is reported, with its line" {
     "7: fill in exactly two measurements, not 1",
     "8: fill in exactly two measurements, not 3",
     "9: earlier rows of Wetsuits are measured by Height (a length) and Weight (a weight)",
-    "10: earlier rows of Wetsuits are measured by Height (a length) and Weight (a weight)",
+    "10: Height is 45-55 kg, which is a weight",
     "11: tidewell breaker m is already on line 2, with a different range for Height",
     "12: torn is in a column that has no heading",
   ]
