@@ -604,6 +604,22 @@ test "a row with its ranges swapped is blamed, and the next one isn't" with scen
   })
 }
 
+test "a tie in a row that says under goes to the earlier row of the file" with scenarios {
+  with_tool(() => {
+    write_stock([
+      "Wetsuits,Tidewell,Breaker,L,5,170-180 cm,60-70 kg",
+      "Wetsuits,Tidewell,Breaker,M,5,165-175 cm,60-70 kg",
+    ])
+    expect run_command("stock.csv out") == success([
+      "Wetsuits, metric: 3 rows by 1 column, covering 100% of what the stock fits",
+      "Wetsuits, customary: 3 rows by 1 column, covering 88% of what the stock fits",
+    ])
+    row = page_text("charts-metric").lines().first_where(line => line.contains("170 to under 175"))
+      else panic("the sizes should share a row")
+    expect row.contains("<b>L</b></div><div class='fallback'>or Tidewell Breaker <b>M</b>")
+  })
+}
+
 test "the largest total can be charted" with scenarios {
   with_tool(() => {
     half = "Wetsuits,Tidewell,Breaker,M,{1 << 55},170-180 cm,65-78 kg"
