@@ -41,6 +41,42 @@ test "the most owned comes first, then the closest fit, then the earliest" {
   expect one_cell([loose, Item { ..loose, size: "twin" }]) == "loose twin"
 }
 
+// How far a size's ranges reach past a cell's lines, in whole steps.
+type Reach = Int where 0 <= it <= 9
+
+// A mirror image is just as well centered, so only the file's order can tell the two apart.
+test "a size and its mirror image go by the file's order, in any cell" (
+  above: Reach,
+  below: Reach,
+  left: Reach,
+  right: Reach,
+) {
+  (r, c) = (each(0, 1), each(0, 1))  // Only the last band includes its end.
+  rows = Axis(:centimeters, [170, 175, 180])
+  columns = Axis(:pounds, [150, 160, 170])
+  (top, start) = (170 + 5 * r, 150 + 10 * c)
+  size =
+    item("a", 2, "{top - above}-{top + 5 + below} cm", "{start - left}-{start + 10 + right} lb")
+  image =
+    item("b", 2, "{top - below}-{top + 5 + above} cm", "{start - right}-{start + 10 + left} lb")
+  expect sizes(Sheet([size, image], rows, columns))[r][c] == "a b"
+  expect sizes(Sheet([image, size], rows, columns))[r][c] == "b a"
+}
+
+test "a tie is exact even if its shares aren't whole thousandths" {
+  // Each is off center by a third in all: 1/6 + 1/6, and 1/3 + 0.
+  sixths = item("sixths", 1, "170-182 cm", "68-81.5 kg")
+  third = item("third", 1, "170-194 cm", "68-77 kg")
+  expect one_cell([sixths, third]) == "sixths third"
+  expect one_cell([third, sixths]) == "third sixths"
+}
+
+test "sizes that aren't exactly tied are compared in whole thousandths of their ranges" {
+  centered = item("centered", 1, "160-188 cm", "68-77 kg")
+  expect one_cell([item("near", 1, "160-188.05 cm", "68-77 kg"), centered]) == "near centered"
+  expect one_cell([item("off", 1, "160-188.06 cm", "68-77 kg"), centered]) == "centered off"
+}
+
 test "a size that the shop has none of is never offered" {
   gone = item("gone", 0, "170-178 cm", "68-77 kg")
   expect one_cell([]) == ""

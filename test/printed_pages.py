@@ -8,6 +8,7 @@ import math
 import random
 import re
 from decimal import Decimal
+from fractions import Fraction
 from pathlib import Path
 
 from pages import FAR, FIXED, MARKS, SYSTEMS, TITLES, UNITS, Chart, Span
@@ -30,6 +31,22 @@ def holds_a_step(span, scale):
     return span.high // scale.step * scale.step - scale.step >= span.low
 
 
+def off_center(fit, band, scale):
+    """How far the middle of a heading's numbers is from the middle of a range, as a share of it."""
+    end = band.high + -band.high % scale.step
+    return Fraction(abs(band.low + end - fit.low - fit.high), 2 * (fit.high - fit.low))
+
+
+def check_order(names, ranks):
+    """`ranks` has each suitable size's count and how far off center it is, in the file's order."""
+    for name in names:
+        owned, off = ranks[name]
+        assert name == next(other for other in ranks if ranks[other] == ranks[name]), "a tie"
+        best = min(other_off for other_owned, other_off in ranks.values() if other_owned == owned)
+        assert off - best < Fraction(21, 10000), "each measurement may be rounded by a thousandth"
+        del ranks[name]
+
+
 def check_sheet(gear, system, chart, row_limit, column_limit, split):
     row_scale, column_scale = gear.row.scale(system), gear.column.scale(system)
     check_bands(chart.rows, row_scale, row_limit, split)
@@ -42,12 +59,17 @@ def check_sheet(gear, system, chart, row_limit, column_limit, split):
         assert any(chart.cells[row, column] for column in chart.columns), "an edge row of Ask"
     for (row, column), names in chart.cells.items():
         suitable = {
-            item.name: item.owned
+            item.name: (
+                item.owned,
+                off_center(item.row, row, row_scale) + off_center(item.column, column, column_scale),
+            )
             for item in gear.in_stock()
             if item.row.covers(row) and item.column.covers(column)
         }
         assert len(set(names)) == len(names) and set(names) <= set(suitable), names
-        assert [suitable[name] for name in names] == sorted(suitable.values())[::-1][:2], names
+        most_owned = sorted(owned for owned, _ in suitable.values())[::-1][:2]
+        assert [suitable[name][0] for name in names] == most_owned, names
+        check_order(names, suitable)
 
 
 def check_titles(gear, system, walls, grids):
@@ -389,6 +411,18 @@ def write_whole_number_stock(path, rng):
     write_lines(path, ["Height", "Weight"], lines)
 
 
+def write_tied_stock(path, rng):
+    """The sizes are equally well stocked, and their ends are on a small grid, so many are tied."""
+    def on_grid(unit, least):
+        low = least + 2 * rng.randint(0, 3)
+        return f"{low}-{low + 2 * rng.randint(1, 6)} {unit}"
+
+    height, weight = rng.choice([(("cm", 160), ("kg", 60)), (("in", 60), ("lb", 130))])
+    size = dict(gear="Suits", maker="A", model="B", owned=2)
+    lines = [size | dict(size=n, Height=on_grid(*height), Weight=on_grid(*weight)) for n in range(12)]
+    write_lines(path, ["Height", "Weight"], lines)
+
+
 def write_closed_copy(path, copy):
     lines = list(csv.DictReader(Path(path).read_text().splitlines()))
     sizes = {gear.name: iter(closed(gear).items) for gear in read_stock(path)}
@@ -505,3 +539,8 @@ for seed in range(12):
     write_purchases("totals.csv", "purchases.csv", rng)
     write_marked_copy("purchases.csv", "stock.csv", rng)
     check("stock.csv", close_gaps=seed % 2 == 0)
+
+for seed in range(30):
+    print("write_tied_stock seed", seed)
+    write_tied_stock("stock.csv", random.Random(seed))
+    check("stock.csv", 9, 9, 0, most_sheets=1 + seed % 2)
