@@ -23,7 +23,10 @@
 
 ## Other rules
 - The first choice is the size that the shop owns most of. Ties go to the size whose range is best
-  centered on the cell, and then to the earlier row of the file.
+  centered on the cell, and then to the earlier row of the file. The fallback is chosen the same way.
+- How far off center a size is goes by the numbers in the cell's headings, as a share of each of its
+  ranges, and the two shares are added. An exact tie always goes to the earlier row. Otherwise each
+  share is rounded to whole thousandths, so sizes that are very nearly tied may come in either order.
 - Every pair of measurements counts the same, so the percentages are of measurements and not of
   customers.
 - For `--close-gaps`, a model is the rows with the same gear, maker and model, including sizes with 0

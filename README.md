@@ -218,7 +218,10 @@ Only tested:
   the coverage. On stocks like a real shop's, about one chart in ten missed the best splits, by under
   1% of its score. A stock with hundreds of different range ends gets a rougher search.
   test/many_sheets.sh checks that 500 sizes take under a minute.
-- The choice between sizes that are equally well stocked, and the drawing.
+- The choice between sizes that are equally well stocked. test/printed_pages.py checks in every box
+  that the better centered comes first, to within rounding, and that an exact tie goes to the earlier
+  row of the file.
+- The drawing.
 - That the stock file is never replaced, and that a failing disk leaves each page old or new.
 
 How the pages look in a browser or on paper hasn't been checked.
