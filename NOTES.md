@@ -1,9 +1,7 @@
 # Notes
 
 ## Open questions
-1. What if a size's rows give different ranges, as when a maker changes its table between seasons?
-   For now the later row is refused, even with 0 owned, since one tag can't be right for both. The
-   manager can correct it, or give that purchase a model name of its own.
+None.
 
 ## Rules that must always hold
 1. A size in a cell fits everyone in that cell, in metric and in customary units.
@@ -69,7 +67,6 @@
   "up to 80 kg", enter 0-80 kg. Shoe sizes don't convert exactly, so enter a boot's length.
 - A point between feet and inches, as in 6'.5" or 6ft.5in, is refused, since it has two readings.
 - 5.0 ft is whole, so it's accepted. Feet that aren't whole are refused even if inches follow.
-- A length over 10 m or a weight over 1,000 kg is refused as a slip.
 - Headings are matched as names are, so Waist-hip and Waist–hip are refused as two of one column.
 - Rows with the same gear, maker, model and size are one size, with its first row's spelling and place
   in the file's order. Their total is what the shop owns, on every page and in every choice.

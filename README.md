@@ -115,6 +115,15 @@ A wider gap, or one between two models, stays open.
 The charts, the lists and the percentages are then just as if you had typed the closed ranges. Rack
 tags still show the maker's own. The option changes the edition code.
 
+## Limits
+
+- A very wide range, such as 70-800 kg, is taken as written, and can take over a chart. Only a length
+  over 10 m or a weight over 1,000 kg is refused.
+- A ditto mark is read as a name, so write each name out.
+- A further sheet may, rarely, take a size off another. If no sheet names it, it's listed as
+  left off.
+- A size's rows with different ranges are refused, even with 0 owned.
+
 ## What's proved, and what's tested
 
 The rules below are proved for every stock and every person. Two jobs around them are only tested:
