@@ -147,9 +147,11 @@ Units and words:
 Adding up rows:
 
 - Every piece of gear in an accepted file is counted exactly once. What the shop owns of a size is
-  the sum of the rows with its gear, maker, model and size, as names are matched.
+  the sum of the rows with its gear, maker, model and size, as names are matched. That no row was
+  taken for part of the headings is only tested.
 - No row is skipped, and no two sizes of one kind of gear have names that match. Names that differ
-  only in the marks above always match. That other names stay apart is only tested.
+  only in how their apostrophes, quotes and dashes were typed always match. That case is ignored, and
+  that other names stay apart, is only tested.
 - Adding a row to a size leaves the size's spelling and ranges alone, and is refused if the row's
   ranges give different amounts. Refusing a row that has the same amounts in another column, such as
   Chest for Height, is only tested.
