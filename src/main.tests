@@ -37,6 +37,10 @@ fn page_text(name: Str) -> Text {
   read_file("out/{name}.html") else panic("it should be saved")
 }
 
+fn has_edition(code: Str) -> Bool {
+  page_names.all(name => page_text(name).contains("<footer>Edition {code}</footer>"))
+}
+
 fn number_after(line: Str, words: Str) -> Int {
   rest = line.cut_text(words).1 else panic("the line should say {words}")
   rest[..rest.skip(0, ascii_set("0123456789"))].to_int() else panic("a number should follow")
@@ -67,6 +71,119 @@ test "the options limit a chart's size, and change its edition" with scenarios {
     expect run_command("stock.csv out --rows 2 --columns 1").stdout
       .starts_with("Wetsuits, metric: 1 row by 1 column, covering 50% ")
     expect not page_text("charts-metric").contains(footer)
+  })
+}
+
+// Charts on the wall carry these codes, so a change to one would make them all look out of date.
+test "each choice of options has its own edition code, which never changes" with scenarios {
+  with_tool(() => {
+    (options, code) = each(
+      ("", "bb01c9"),
+      ("--sheets 1", "bb01c9"),
+      ("--sheets 2", "469a74"),
+      ("--close-gaps", "ac1c4e"),
+      ("--sheets 1000 --close-gaps", "c6861e"),
+      ("--rows 1200 --columns 9", "91561d"),
+      ("--min-gain 0", "0e9b82"),
+      ("--min-gain 0.5", "5a1ef3"),
+      ("--min-gain 100", "5a346a"),
+    )
+    expect run_command("stock.csv out {options}").exit_code == 0
+    expect has_edition(code)
+  })
+}
+
+test "a spreadsheet's export is read, whatever its habits" with scenarios {
+  with_tool(() => {
+    write_file(
+      "stock.csv",
+      "\u{feff}Size;Owned;Height;Weight;Model;Maker;GEAR\r\n"
+        + "M;6;170-180 cm;65-78 kg;Breaker;Tidewell, Inc;Wetsuits\r\n"
+        + ";;;;;;\r\n"
+        + "m;4;1700-1800 mm;65-78 kg;Breaker\u{200b};Tidewell, Inc;Wetsuits\r\n",
+    )
+    expect run_command("stock.csv out") == success([
+      "Wetsuits, metric: 1 row by 1 column, covering 100% of what the stock fits",
+      "Wetsuits, customary: 1 row by 1 column, covering 83% of what the stock fits",
+      "Wetsuits: Tidewell, Inc Breaker M is on 2 rows, 10 owned in all",
+    ])
+    expect has_edition("3a8c0c")
+  })
+}
+
+test "two models that read the same share a color, but not their gaps" with scenarios {
+  with_tool(() => {
+    write_stock([
+      "Wetsuits,Kelp Co,Otter,S,5,160-169 cm,50-90 kg",
+      "Wetsuits,Kelp,Co Otter,M,5,170-179 cm,50-90 kg",
+    ])
+    expect run_command("stock.csv out --close-gaps") == success([
+      "Wetsuits, metric: 3 rows by 1 column, covering 99% of what the stock fits",
+      "Wetsuits, customary: 3 rows by 1 column, covering 90% of what the stock fits",
+    ])
+    expect page_text("charts-metric").count("<td class='tint0'>") == 2
+    expect page_text("rack-tags").count(`<div class="name tint0">`) == 2
+    expect has_edition("551582")
+  })
+}
+
+test "two sizes that read the same are refused" with scenarios {
+  with_tool(() => {
+    write_stock([
+      "Wetsuits,Kelp Co,Otter,M,5,170-180 cm,65-78 kg",
+      "Wetsuits,Kelp,Co Otter,M,2,170-180 cm,65-78 kg",
+    ])
+    expect run_command("stock.csv out") == failure(
+      1,
+      "stock.csv:3: Kelp Co Otter M is already on line 2, "
+        + "but split differently into maker, model and size",
+    )
+  })
+}
+
+test "a sheet is cut in two around a size that it passes over" with scenarios {
+  with_tool(() => {
+    write_stock([
+      "Wetsuits,Tidewell,Breaker,One,10,150-200 cm,45-110 kg",
+      "Wetsuits,Tidewell,Minnow,4,10,100-110 cm,18-20 kg",
+      "Wetsuits,Tidewell,Minnow,8,10,120-130 cm,18-20 kg",
+      "Wetsuits,Tidewell,Minnow,6,10,113-116 cm,30-31 kg",
+    ])
+    expect run_command("stock.csv out --sheets 4 --columns 1") == success([
+      "Wetsuits, metric: 4 sheets, covering 100% of what the stock fits",
+      "  Sheet 1, Height under 113 cm: 1 row by 1 column",
+      "  Sheet 2, Height 113 to under 120 cm: 1 row by 1 column",
+      "  Sheet 3, Height 120 to under 150 cm: 1 row by 1 column",
+      "  Sheet 4, Height 150 cm or more: 1 row by 1 column",
+      "Wetsuits, customary: 4 sheets, covering 95% of what the stock fits",
+      `  Sheet 1, Height under 3'8.5": 1 row by 1 column`,
+      `  Sheet 2, Height 3'8.5" to under 3'11.5": 1 row by 1 column`,
+      `  Sheet 3, Height 3'11.5" to under 4'11.5": 1 row by 1 column`,
+      `  Sheet 4, Height 4'11.5" or more: 1 row by 1 column`,
+    ])
+    expect has_edition("704157")
+  })
+}
+
+test "a range can be too narrow for just one system's chart" with scenarios {
+  with_tool(() => {
+    write_stock(["Wetsuits,Tidewell,Breaker,M,3,67-67.5 in,150-170 lb"])
+    expect run_command("stock.csv out") == success([
+      "Wetsuits, metric: every size's range is too narrow to chart",
+      "Wetsuits, customary: 1 row by 1 column, covering 100% of what the stock fits",
+    ])
+  })
+}
+
+test "ditto marks that aren't quoted are refused" with scenarios {
+  with_tool(() => {
+    write_stock([
+      "Wetsuits,Tidewell,Breaker,M,6,170-180 cm,65-78 kg",
+      `Wetsuits,",Breaker,L,4,178-185 cm,77-86 kg`,
+      `Wetsuits,",Breaker,XL,2,185-190 cm,86-95 kg`,
+    ])
+    expect run_command("stock.csv out")
+      == failure(1, "stock.csv:3: a quote isn't closed until a later row")
   })
 }
 
@@ -667,9 +784,11 @@ test "a wrong command line exits with 2" with scenarios {
 
 test "the stock file is never overwritten" with scenarios {
   with_tool(() => {
-    name = "{page_names[each(0..5)]}.html"
+    (folder, prefix) = each((".", ""), ("out", "out/"))
+    name = "{prefix}{page_names[each(0..5)]}.html"
     write_file(name, two_suits)
-    expect run_command("{name} .") == failure(2, "{name}: one of the pages would replace this file")
+    expect run_command("{name} {folder}")
+      == failure(2, "{name}: one of the pages would replace this file")
     expect read_file(name) == two_suits
   })
 }
