@@ -1,5 +1,5 @@
 // Lets a model's sizes meet where its maker gives whole numbers, such as 16-17 in and 18-19 in.
-import ./names { name_key }
+import ./keys { ModelKey, model_key }
 import ./region { Amount, Region, Span }
 import ./stock { Gear, Item }
 import ./units { Dimension, Unit }
@@ -102,16 +102,6 @@ fn widened(span: Span, gaps: [Gap]) -> Span {
     low: gaps.first_where(gap => gap.above == span.low)?.meeting else span.low,
     high: gaps.first_where(gap => gap.below == span.high)?.meeting else span.high,
   }
-}
-
-// A maker and a model, as names are matched.
-type ModelKey = (Text, Text)
-
-fn model_key(item: Item) -> ModelKey {
-  // The claims below use this key too, so this one keeps a slip here from changing them.
-  claim result == (name_key(item.maker), name_key(item.model))
-
-  (name_key(item.maker), name_key(item.model))
 }
 
 // The gaps in each of a model's two measurements.

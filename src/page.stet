@@ -1,6 +1,6 @@
 // What all the printed pages share.
 import markup
-import ./names { name_key }
+import ./keys { PrintedKey, printed_model_key }
 import ./stock { Item }
 
 const style: Html = embed "style.html"
@@ -29,10 +29,10 @@ pub fn document(title: Str, edition: Str, sections: [Html]) -> Html {
 // Returns a style class for each item. All of a model's sizes share a color, which helps the eye
 // find them. Colors repeat, so names are always printed too.
 pub fn tints(items: [Item]) -> List<Text> {
-  var models = Map<Text, Int>(), classes = List<Text>()
+  var models = Map<PrintedKey, Int>(), classes = List<Text>()
   for item in items {
     count = models.size
-    model = name_key(item.model_name())
+    model = printed_model_key(item)
     classes.push("tint{models.get_or_insert(model, count) % tint_count}")
   }
 

@@ -1,6 +1,7 @@
 // Reads the manager's spreadsheet, which has one or more rows for each size of each model.
 import csv
 import unicode
+import ./keys { PrintedKey, SizeKey, printed_size_key, size_key }
 import ./names { look_alike, name_key }
 import ./region { Region, Span }
 import ./stock { Gear, Item, Measurement }
@@ -82,7 +83,9 @@ fn Row.ranges(self) -> List<(Measurement, Span)> {
 // No two sizes have one name, so a fallback that's another entry is another size on the rack.
 spec fn has_distinct_names(gear: Gear) -> Bool {
   every later in 0..gear.items.size {
-    every earlier in 0..later { key_of(gear.items[earlier]) != key_of(gear.items[later]) }
+    every earlier in 0..later {
+      printed_size_key(gear.items[earlier]) != printed_size_key(gear.items[later])
+    }
   }
 }
 
@@ -93,8 +96,6 @@ spec fn makes_sense(measurement: Measurement) -> Bool {
     :weight => name_key(measurement.name) != "height"
   }
 }
-
-fn key_of(item: Item) -> Text { name_key(item.name()) }
 
 // The harm to rule out: a size is entered again with another count or range, and a box gives it as
 // its own fallback.
@@ -110,14 +111,7 @@ pub proof fn no_size_twice(gear: Gear, earlier: Size, later: Size) {
   names.look_alikes_match(first.name(), second.name())
 }
 
-fn name_keys(item: Item) -> (Text, Text, Text) {
-  (name_key(item.maker), name_key(item.model), name_key(item.size))
-}
-
 spec fn row_count(all: [Gear]) -> Int { all.sum(gear => gear.items.sum(item => item.row_count)) }
-
-// A gear, a maker, a model and a size, as names are matched.
-type SizeKey = (Text, Text, Text, Text)
 
 spec fn column_at(column: Str, header: [Text]) -> Int? {
   header.find_where(name => name_key(name) == column)
@@ -128,11 +122,11 @@ spec fn has_name_under(column: Str, key: Str, header: [Text], cells: [Text]) -> 
 }
 
 // How many of one size a row of the file says that the shop owns.
-spec fn written_count(key: SizeKey, header: [Text], cells: [Text]) -> Int {
-  is_this_size = has_name_under("gear", key.0, header, cells)
-    and has_name_under("maker", key.1, header, cells)
-    and has_name_under("model", key.2, header, cells)
-    and has_name_under("size", key.3, header, cells)
+spec fn written_count(gear_key: Text, size: SizeKey, header: [Text], cells: [Text]) -> Int {
+  is_this_size = has_name_under("gear", gear_key, header, cells)
+    and has_name_under("maker", size.model.maker, header, cells)
+    and has_name_under("model", size.model.model, header, cells)
+    and has_name_under("size", size.size, header, cells)
   if is_this_size and column_at("owned", header) is some(at) and at < cells.size {
     cells[at].parse_digits(10) else 0
   } else {
@@ -140,33 +134,40 @@ spec fn written_count(key: SizeKey, header: [Text], cells: [Text]) -> Int {
   }
 }
 
-spec fn written_total(key: SizeKey, header: [Text], rows: [(Int, List<Text>)]) -> Int {
-  rows.sum(row => written_count(key, header, row.1))
+spec fn written_total(
+  gear_key: Text,
+  size: SizeKey,
+  header: [Text],
+  rows: [(Int, List<Text>)],
+) -> Int {
+  rows.sum(row => written_count(gear_key, size, header, row.1))
 }
 
-spec fn count_of(key: SizeKey, gear_key: Str, item: Item) -> Int {
-  is_this_size = key.0 == gear_key
-    and key.1 == name_key(item.maker)
-    and key.2 == name_key(item.model)
-    and key.3 == name_key(item.size)
+spec fn count_of(gear_key: Text, size: SizeKey, gear_name: Str, item: Item) -> Int {
+  is_this_size = gear_key == name_key(gear_name)
+    and size.model.maker == name_key(item.maker)
+    and size.model.model == name_key(item.model)
+    and size.size == name_key(item.size)
   if is_this_size { item.owned } else { 0 }
 }
 
-spec fn count_in(key: SizeKey, gear: Gear) -> Int {
-  gear.items.sum(item => count_of(key, name_key(gear.name), item))
+spec fn count_in(gear_key: Text, size: SizeKey, gear: Gear) -> Int {
+  gear.items.sum(item => count_of(gear_key, size, gear.name, item))
 }
 
-spec fn total_owned(key: SizeKey, all: [Gear]) -> Int { all.sum(gear => count_in(key, gear)) }
+spec fn total_owned(gear_key: Text, size: SizeKey, all: [Gear]) -> Int {
+  all.sum(gear => count_in(gear_key, size, gear))
+}
 
 // A size's first line in the file, and its position among its gear's items.
 data Place { line: Int, at: Size }
 
 // The stock that's been read so far. Its maps are keyed by `name_key`.
-type Stock { gear: Map<Text, Gear> = Map(), places: Map<(Text, Text), Place> = Map() }
+type Stock { gear: Map<Text, Gear> = Map(), places: Map<(Text, PrintedKey), Place> = Map() }
   claim every key, gear in @gear { key == name_key(gear.name) and has_distinct_names(gear) }
   claim every _, gear in @gear { makes_sense(gear.row) and makes_sense(gear.column) }
   claim every key, gear in @gear {
-    every item in gear.items { @places.has((key, key_of(item))) }
+    every item in gear.items { @places.has((key, printed_size_key(item))) }
   }
 
 fn described(measurement: Measurement) -> Text {
@@ -179,7 +180,7 @@ fn Row.added_up(self, gear: Gear, place: Place, item: Item) -> Item {
 
   // The harm to rule out: gear is counted under a name or a range that isn't its own.
   claim if succeeds {
-    result.fit == item.fit and name_keys(result) == name_keys(item)
+    result.fit == item.fit and size_key(result) == size_key(item)
   }
 
   // The size keeps its spelling, and a row that agrees with it is only refused for its total.
@@ -190,13 +191,13 @@ fn Row.added_up(self, gear: Gear, place: Place, item: Item) -> Item {
   }
 
   claim succeeds
-    == (name_keys(item) == name_keys(first)
+    == (size_key(item) == size_key(first)
       and item.fit == first.fit
       and first.owned + item.owned <= 1 << 56)
 
   so_far = gear.items[place.at]
   already = "{item.name()} is already on line {place.line}"
-  if name_keys(item) != name_keys(so_far) {
+  if size_key(item) != size_key(so_far) {
     fail @mistake("{already}, but split differently into maker, model and size")
   }
 
@@ -217,8 +218,9 @@ data Purchase { gear: Text, down: Measurement, across: Measurement, item: Item }
 fn Row.purchase(self) -> Purchase {
   claim if succeeds { makes_sense(result.down) and makes_sense(result.across) }
   claim if succeeds {
-    result.item.row_count == 1 and every size: SizeKey {
-      count_of(size, name_key(result.gear), result.item) == written_count(size, @names, @cells)
+    result.item.row_count == 1 and every gear_key: Text, size: SizeKey {
+      count_of(gear_key, size, result.gear, result.item)
+        == written_count(gear_key, size, @names, @cells)
     }
   }
 
@@ -243,16 +245,17 @@ fn Stock.add(edit self, row: Row) {
   }
 
   claim if succeeds {
-    every size: SizeKey {
-      total_owned(size, @gear.values())
-        == total_owned(size, (old @gear).values()) + written_count(size, row.names, row.cells)
+    every gear_key: Text, size: SizeKey {
+      total_owned(gear_key, size, @gear.values())
+        == total_owned(gear_key, size, (old @gear).values())
+          + written_count(gear_key, size, row.names, row.cells)
     }
   }
 
   Purchase { gear: name, down, across, item } = row.purchase()
-  spec named = name_key(name)
+  spec named = name
   spec bought = item
-  key = (name_key(name), key_of(item))
+  key = (name_key(name), printed_size_key(item))
   edit gear = @gear.get_or_insert(key.0, Gear { name, row: down, column: across, items: [] })
   if gear.row != down or gear.column != across {
     expected = "{described(gear.row)} and {described(gear.column)}"
@@ -268,8 +271,9 @@ fn Stock.add(edit self, row: Row) {
   }
 
   prove gear.items.sum(each => each.row_count) == before.items.sum(each => each.row_count) + 1
-  prove every size: SizeKey {
-    count_in(size, gear) == count_in(size, before) + count_of(size, named, bought)
+  prove every gear_key: Text, size: SizeKey {
+    count_in(gear_key, size, gear)
+      == count_in(gear_key, size, before) + count_of(gear_key, size, named, bought)
   }
 }
 
@@ -398,9 +402,9 @@ pub fn parse(text: Str) -> List<Gear> {
 
   // Every piece of gear is counted exactly once, and toward the size that its row names.
   claim if succeeds {
-    every size: SizeKey {
-      total_owned(size, result)
-        == written_total(size, filled_rows(text)[0].1, filled_rows(text)[1..])
+    every gear_key: Text, size: SizeKey {
+      total_owned(gear_key, size, result)
+        == written_total(gear_key, size, filled_rows(text)[0].1, filled_rows(text)[1..])
     }
   }
 
@@ -415,8 +419,9 @@ pub fn parse(text: Str) -> List<Gear> {
   for done, (line, cells) in rows[1..] {
     invariant if all.is_empty() { row_count(stock.gear.values()) == done }
     invariant if all.is_empty() {
-      every size: SizeKey {
-        total_owned(size, stock.gear.values()) == written_total(size, header, rows[1..][..done])
+      every gear_key: Text, size: SizeKey {
+        total_owned(gear_key, size, stock.gear.values())
+          == written_total(gear_key, size, header, rows[1..][..done])
       }
     }
 
