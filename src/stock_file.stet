@@ -5,6 +5,7 @@ import ./keys { PrintedKey, SizeKey, printed_size_key, size_key }
 import ./names { name_key }
 import ./region { Region, Span }
 import ./stock { Gear, Item, Measurement }
+import ./stock_file/headings { FixedColumn, Headings }
 import ./stock_file/mistakes { Mistake, Mistakes, only_mistake }
 import ./stock_file/rules {
   column_at, count_in, count_of, has_distinct_names, makes_sense, row_count, total_owned,
@@ -12,10 +13,8 @@ import ./stock_file/rules {
 }
 import ./units
 
-const fixed_columns: List<Text> = ["gear", "maker", "model", "size", "owned"]
-
 // A row may leave off its last cells, or run on past the headings.
-data Row { line: Int, names: [Text], cells: [Text] }
+data Row { line: Int, headings: read Headings, cells: [Text] }
 
 fn Row.mistake(self, message: Str) -> Mistake { Mistake { line: @line, message } }
 
@@ -32,25 +31,29 @@ fn tidy(cell: Str) -> Text {
   spaced.words().list().join(" ")
 }
 
-fn Row.required(self, column: Str) -> Text {
+fn Row.required(self, column: FixedColumn) -> Text {
   claim if succeeds {
-    column_at(column, @names) is some(at) and at < @cells.size and result == @cells[at]
+    column_at(column.name, @headings.names) is some(at)
+      and at < @cells.size
+      and result == @cells[at]
   }
 
-  at = @names.find_where(name => name_key(name) == column)
-    else panic("the header was checked for each fixed column")
-  if at >= @cells.size or @cells[at].is_empty() { fail @mistake("the {column} column is blank") }
+  at = @headings.position(column)
+  if at >= @cells.size or @cells[at].is_empty() {
+    fail @mistake("the {column.name} column is blank")
+  }
+
   @cells[at]
 }
 
 fn Row.owned(self) -> Size {
   claim if succeeds {
-    column_at("owned", @names) is some(at)
+    column_at("owned", @headings.names) is some(at)
       and at < @cells.size
       and @cells[at].parse_digits(10) == result
   }
 
-  text = @required("owned")
+  text = @required(:owned)
   problem = @mistake("owned is {text}, but has to be a whole number, 0 or more")
   count = text.parse_digits(10) else fail problem
   Size.of(count) else fail problem
@@ -65,12 +68,14 @@ fn Row.ranges(self) -> List<(Measurement, Span)> {
   var ranges = List<(Measurement, Span)>()
   for at, cell in @cells {
     if cell.is_empty() { continue }
-    name = @names.get(at) else ""
-    key = name_key(name)
-    if fixed_columns.has(key) { continue }
-    if name.is_empty() { fail @mistake("{cell} is in a column that has no heading") }
+    (name, only) = match @headings.column(at) {
+      :fixed => continue
+      :unnamed => fail @mistake("{cell} is in a column that has no heading")
+      :measurement(name, only) => (name, only)
+    }
+
     range = units.parse_range(cell) catch e { fail @mistake("{name} is {cell}: {e}") }
-    if (key[..], range.dimension) is ("height", :weight) | ("weight", :length) {
+    if only is some(dimension) and dimension != range.dimension {
       fail @mistake("{name} is {cell}, which is a {range.dimension.name}")
     }
 
@@ -141,18 +146,18 @@ fn Row.purchase(self) -> Purchase {
   claim if succeeds {
     result.item.row_count == 1 and every gear_key: Text, size: SizeKey {
       count_of(gear_key, size, result.gear, result.item)
-        == written_count(gear_key, size, @names, @cells)
+        == written_count(gear_key, size, @headings.names, @cells)
     }
   }
 
-  gear = @required("gear")
+  gear = @required(:gear)
   ranges = @ranges()
   [(down, row_span), (across, column_span)] =
     ranges else fail @mistake("fill in exactly two measurements, not {ranges.size}")
   item = Item {
-    maker: @required("maker"),
-    model: @required("model"),
-    size: @required("size"),
+    maker: @required(:maker),
+    model: @required(:model),
+    size: @required(:size),
     owned: @owned(),
     fit: Region { row: row_span, column: column_span },
   }
@@ -169,7 +174,7 @@ fn Stock.add(edit self, row: Row) {
     every gear_key: Text, size: SizeKey {
       total_owned(gear_key, size, @gear.values())
         == total_owned(gear_key, size, (old @gear).values())
-          + written_count(gear_key, size, row.names, row.cells)
+          + written_count(gear_key, size, row.headings.names, row.cells)
     }
   }
 
@@ -198,52 +203,6 @@ fn Stock.add(edit self, row: Row) {
   }
 }
 
-// A range among the headings means that a row was taken for more of them, and would be lost. A
-// mistyped one could be a heading such as 2026-27, so it takes a row's count or other range too.
-fn range_among(headings: [Text]) -> Text? {
-  if headings.first_where(name => units.is_range(name)) is some(range) { return range }
-  mistyped = headings.filter(name => units.looks_like_range(name))
-  has_count = headings.any(name => name.parse_digits(10) is not none)
-  if has_count or mistyped.size >= 2 { mistyped.first() } else { none }
-}
-
-// These are fewer than a range may use, since Foot is a fair heading.
-const heading_units: List<Text> = ["mm", "cm", "m", "in", "inches", "ft", "kg", "kgs", "lb", "lbs"]
-
-fn ends_with_unit(heading: Str) -> Bool {
-  composed = unicode.nfc(heading)  // An accent that's typed separately mustn't end a word.
-  words = unicode.split_where(composed, c => not unicode.is_letter(c))
-  words.last_where(word => not word.is_empty()) is some(last) and heading_units.has(name_key(last))
-}
-
-fn check_header(line: Int, names: [Text]) {
-  keys = names.map(name => name_key(name))
-  var all = List<Mistake>()
-  for column in fixed_columns {
-    if not keys.has(column) {
-      all.push(Mistake { line, message: "there's no {column} column" })
-    }
-  }
-
-  for at, key in keys {
-    if not key.is_empty() and keys[..at].has(key) {
-      all.push(Mistake { line, message: "there are two {key} columns" })
-    }
-  }
-
-  if range_among(names) is some(range) {
-    message = "{range} is among the headings: each row needs a line of its own"
-    all.push(Mistake { line, message })
-  } else {
-    for name in names.filter(name => ends_with_unit(name)) {
-      message = "leave the unit out of {name}, since both systems' charts print it"
-      all.push(Mistake { line, message })
-    }
-  }
-
-  if not all.is_empty() { fail Mistakes { all } }
-}
-
 fn is_line_break(c: Char) -> Bool { c is '\n' | '\r' }
 
 // The cells that this one would be, if it weren't in quotes.
@@ -259,11 +218,11 @@ fn runs_into_next(row: [Text], separator: csv.Separator, is_header: Bool) -> Boo
 
   // Almost any text can be a heading, so the rest of a row could pass for more of them.
   if is_header {
-    return range_among(row.flat_map(cell => unquoted(cell, separator))) is not none
+    return headings.hide_a_row(row.flat_map(cell => unquoted(cell, separator)))
   }
 
   // A size is only accepted if its cells line up again, which leaves a row's worth in that one.
-  broken.any(cell => cell.split(separator).count() >= fixed_columns.size + 2)
+  broken.any(cell => cell.split(separator).count() >= FixedColumn.all.size + 2)
 }
 
 // Someone who types 5'7" by hand won't know that CSV wants the mark doubled.
@@ -273,8 +232,8 @@ fn splits_headings(text: Str, separator: csv.Separator) -> Bool {
   repaired = csv.repair(text, separator, leniency)
   var reader = csv.reader(repaired, separator)
   while reader.next() catch _ { false } {
-    keys = reader.row.map(cell => name_key(tidy(cell)))
-    if keys.any(key => not key.is_empty()) { return fixed_columns.all(column => keys.has(column)) }
+    cells = reader.row.map(cell => tidy(cell))
+    if cells.any(cell => not cell.is_empty()) { return headings.has_fixed_columns(cells) }
   }
 
   false
@@ -327,7 +286,7 @@ pub fn parse(text: Str) -> List<Gear> {
 
   rows = filled_rows(text)
   (header_line, header) = rows.first() else fail only_mistake(1, "the file is empty")
-  check_header(header_line, header)
+  checked = Headings(header_line, header)
   if rows.size == 1 {
     fail only_mistake(header_line, "there are no sizes under the headings")
   }
@@ -342,7 +301,7 @@ pub fn parse(text: Str) -> List<Gear> {
       }
     }
 
-    stock.add(Row { line, names: header, cells }) catch mistake { all.push(mistake) }
+    stock.add(Row { line, headings: checked, cells }) catch mistake { all.push(mistake) }
   }
 
   if not all.is_empty() { fail Mistakes { all } }
