@@ -1,10 +1,9 @@
 // Reads the manager's spreadsheet, which has one or more rows for each size of each model.
-import csv
-import unicode
 import ./keys { PrintedKey, SizeKey, printed_size_key, size_key }
 import ./names { name_key }
 import ./region { Region, Span }
 import ./stock { Gear, Item, Measurement }
+import ./stock_file/cells { Table }
 import ./stock_file/headings { FixedColumn, Headings }
 import ./stock_file/mistakes { Mistake, Mistakes, only_mistake }
 import ./stock_file/rules {
@@ -17,19 +16,6 @@ import ./units
 data Row { line: Int, headings: read Headings, cells: [Text] }
 
 fn Row.mistake(self, message: Str) -> Mistake { Mistake { line: @line, message } }
-
-fn is_invisible(c: Char) -> Bool { unicode.is_default_ignorable(c) or c.is_unsafe_to_print() }
-
-// Spreadsheets keep stray spaces and line breaks, and pasted text brings characters that don't
-// show. Either would make two names of one.
-fn tidy(cell: Str) -> Text {
-  var spaced = ""
-  for c in cell.chars {
-    if c.is_space() { spaced.push(' ') } else if not is_invisible(c) { spaced.push_char(c) }
-  }
-
-  spaced.words().list().join(" ")
-}
 
 fn Row.required(self, column: FixedColumn) -> Text {
   claim if succeeds {
@@ -203,66 +189,6 @@ fn Stock.add(edit self, row: Row) {
   }
 }
 
-fn is_line_break(c: Char) -> Bool { c is '\n' | '\r' }
-
-// The cells that this one would be, if it weren't in quotes.
-fn unquoted(cell: Str, separator: csv.Separator) -> List<Text> {
-  unicode.split_where(cell, c => c == Char(separator) or is_line_break(c)).map(part => tidy(part))
-}
-
-// CSV makes one cell of all that's between two stray quotes, such as ditto marks on two rows. This
-// tells that from a name or a heading that just has a line break in it.
-fn runs_into_next(row: [Text], separator: csv.Separator, is_header: Bool) -> Bool {
-  broken = row.filter(cell => cell.chars.any(c => is_line_break(c)))
-  if broken.is_empty() { return false }
-
-  // Almost any text can be a heading, so the rest of a row could pass for more of them.
-  if is_header {
-    return headings.hide_a_row(row.flat_map(cell => unquoted(cell, separator)))
-  }
-
-  // A size is only accepted if its cells line up again, which leaves a row's worth in that one.
-  broken.any(cell => cell.split(separator).count() >= FixedColumn.all.size + 2)
-}
-
-// Someone who types 5'7" by hand won't know that CSV wants the mark doubled.
-const leniency = csv.Leniency { quotes: :allow_bare, allow_lone_cr: true }
-
-fn splits_headings(text: Str, separator: csv.Separator) -> Bool {
-  repaired = csv.repair(text, separator, leniency)
-  var reader = csv.reader(repaired, separator)
-  while reader.next() catch _ { false } {
-    cells = reader.row.map(cell => tidy(cell))
-    if cells.any(cell => not cell.is_empty()) { return headings.has_fixed_columns(cells) }
-  }
-
-  false
-}
-
-// The headings settle it, since names can hold any of these. If they're wrong, the guess lets us
-// say which column is missing.
-fn separator_of(text: Str) -> csv.Separator {
-  usual: List<csv.Separator> = [',', ';', '\t']
-  usual.first_where(separator => splits_headings(text, separator)) else csv.guess_separator(text)
-}
-
-// Returns the rows that aren't blank, each with its line number.
-fn filled_rows(text: Str) -> List<(Int, List<Text>)> {
-  separator = separator_of(text)
-  repaired = csv.repair(text, separator, leniency)
-  var reader = csv.reader(repaired, separator), rows = List<(Int, List<Text>)>()
-  while reader.next() catch e { fail only_mistake(e.line, "{e.kind.message()}") } {
-    if runs_into_next(reader.row, separator, is_header: rows.is_empty()) {
-      fail only_mistake(reader.line, "a quote isn't closed until a later row")
-    }
-
-    cells = reader.row.map(cell => tidy(cell))
-    if cells.any(cell => not cell.is_empty()) { rows.push((reader.line, cells)) }
-  }
-
-  rows
-}
-
 // Returns each kind of gear, and each of its sizes, in the order of their first rows.
 pub fn parse(text: Str) -> List<Gear> {
   claim if succeeds {
@@ -274,34 +200,35 @@ pub fn parse(text: Str) -> List<Gear> {
   }
 
   // No row is passed over: each one under the headings is counted toward a size.
-  claim if succeeds { row_count(result) == filled_rows(text).size - 1 }
+  claim if succeeds { row_count(result) == cells.split(text).rows.size }
 
   // Every piece of gear is counted exactly once, and toward the size that its row names.
   claim if succeeds {
     every gear_key: Text, size: SizeKey {
       total_owned(gear_key, size, result)
-        == written_total(gear_key, size, filled_rows(text)[0].1, filled_rows(text)[1..])
+        == written_total(gear_key, size, cells.split(text).header.cells, cells.split(text).rows)
     }
   }
 
-  rows = filled_rows(text)
-  (header_line, header) = rows.first() else fail only_mistake(1, "the file is empty")
-  checked = Headings(header_line, header)
-  if rows.size == 1 {
-    fail only_mistake(header_line, "there are no sizes under the headings")
+  Table { header, rows } = cells.split(text)
+  checked = Headings(header.line, header.cells)
+  if rows.is_empty() {
+    fail only_mistake(header.line, "there are no sizes under the headings")
   }
 
   var stock = Stock {}, all = List<Mistake>()
-  for done, (line, cells) in rows[1..] {
+  for done, row in rows {
     invariant if all.is_empty() { row_count(stock.gear.values()) == done }
     invariant if all.is_empty() {
       every gear_key: Text, size: SizeKey {
         total_owned(gear_key, size, stock.gear.values())
-          == written_total(gear_key, size, header, rows[1..][..done])
+          == written_total(gear_key, size, header.cells, rows[..done])
       }
     }
 
-    stock.add(Row { line, headings: checked, cells }) catch mistake { all.push(mistake) }
+    stock.add(Row { line: row.line, headings: checked, cells: row.cells }) catch mistake {
+      all.push(mistake)
+    }
   }
 
   if not all.is_empty() { fail Mistakes { all } }

@@ -1,3 +1,5 @@
+import unicode
+
 const header = "gear,maker,model,size,owned,Height,Weight,Torso\n"
 const suit = "Wetsuits,Tidewell,Breaker,M,6,170-178 cm,68-77 kg,\n"
 

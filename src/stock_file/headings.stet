@@ -70,7 +70,7 @@ fn range_among(headings: [Text]) -> Text? {
   if has_count or mistyped.size >= 2 { mistyped.first() } else { none }
 }
 
-// Whether the rest of a row is among these, if they were all taken for headings.
+// Almost any text can be a heading, so a row that's run into them could pass for more.
 pub fn hide_a_row(names: [Text]) -> Bool { range_among(names) is not none }
 
 // These are fewer than a range may use, since Foot is a fair heading.

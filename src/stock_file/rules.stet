@@ -3,6 +3,7 @@
 import ../keys { SizeKey }
 import ../names { look_alike, name_key }
 import ../stock { Gear, Item, Measurement }
+import ./cells { Row }
 
 // Nobody's height is a weight, and nobody's weight is a length.
 pub spec fn makes_sense(measurement: Measurement) -> Bool {
@@ -56,13 +57,8 @@ pub spec fn written_count(gear_key: Text, size: SizeKey, header: [Text], cells: 
   }
 }
 
-pub spec fn written_total(
-  gear_key: Text,
-  size: SizeKey,
-  header: [Text],
-  rows: [(Int, List<Text>)],
-) -> Int {
-  rows.sum(row => written_count(gear_key, size, header, row.1))
+pub spec fn written_total(gear_key: Text, size: SizeKey, header: [Text], rows: [Row]) -> Int {
+  rows.sum(row => written_count(gear_key, size, header, row.cells))
 }
 
 // How many of one size an item counts for, once the file has been read.
