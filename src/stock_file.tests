@@ -1,4 +1,7 @@
 import unicode
+import ./region { Region }
+import ./stock { Item }
+import ./units
 
 const header = "gear,maker,model,size,owned,Height,Weight,Torso\n"
 const suit = "Wetsuits,Tidewell,Breaker,M,6,170-178 cm,68-77 kg,\n"

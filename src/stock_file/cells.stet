@@ -2,10 +2,12 @@
 import csv
 import unicode
 import ./headings { FixedColumn }
-import ./mistakes { Mistakes, only_mistake }
+import ./mistakes { Mistake, Mistakes, only_mistake }
 
 // A row may leave off its last cells, or run on past the headings.
 pub data Row { line: Int, cells: List<Text> }
+
+pub fn Row.mistake(self, message: Str) -> Mistake { Mistake { line: @line, message } }
 
 // Blank rows are left out.
 pub data Table { header: Row, rows: List<Row> }
