@@ -1,6 +1,6 @@
 // One grid of a chart. Wherever the lines were put, nothing gets in a cell unless it fits.
-import big
 import ./axis { Axis }
+import ./centering
 import ./region { Person, Region, Span }
 import ./stock { Item }
 import ./wording
@@ -52,33 +52,7 @@ pub type Sheet {
     every cell in row { cell.is_right(@items) }
   }
 
-// How far the middle of the band is from the middle of the maker's range, in thousandths of it.
-fn off_center(fit: Span, band: Span) -> i128 {
-  i128((band.low + band.high - fit.low - fit.high).abs()) * 500 / (fit.high - fit.low + 1)
-}
-
-// The same exactly, as a numerator and a denominator. A band that ends under a line counts as
-// reaching it, and lines are on even amounts, so either way its middle is whole.
-fn exactly_off_center(fit: Span, band: Span) -> (i128, i128) {
-  middle = (band.low + band.high + 1) / 2
-  ((2 * middle - fit.low - fit.high).abs(), 2 * (fit.high - fit.low))
-}
-
-// Adds that up for both measurements.
-fn total_off_center(fit: Region, region: Region) -> (big.Integer, big.Integer) {
-  (down, height) = exactly_off_center(fit.row, region.row)
-  (across, width) = exactly_off_center(fit.column, region.column)
-  (big.Integer.from_i128(down * width + across * height), big.Integer.from_i128(height * width))
-}
-
-fn are_tied(item: Item, other: Item, region: Region) -> Bool {
-  if item.owned != other.owned { return false }
-  (off, out_of) = total_off_center(item.fit, region)
-  (other_off, other_out_of) = total_off_center(other.fit, region)
-  off.mul(other_out_of) == other_off.mul(out_of)
-}
-
-// Prefers the size that's likeliest to be on the rack, then the closest fit, then the earliest.
+// Prefers the size that's likeliest to be on the rack, and of those the best centered.
 fn choose(items: [Item], region: Region, taken: Size?) -> Size? {
   claim is_best(result, items, region, taken)
 
@@ -92,13 +66,9 @@ fn choose(items: [Item], region: Region, taken: Size?) -> Size? {
     if taken != at and item.is_in_stock() and item.fit.covers(region) { suitable.push(at) }
   }
 
-  best = try suitable.min_by(at => {
-    fit = items[at].fit
-    (-items[at].owned, off_center(fit.row, region.row) + off_center(fit.column, region.column))
-  })
-
-  // Rounding can put a size ahead of an earlier one that it's exactly tied with.
-  suitable.first_where(at => at == best or are_tied(items[at], items[best], region))
+  most_owned = try suitable.map(at => items[at].owned).max()
+  rivals = suitable.filter(at => items[at].owned == most_owned)
+  rivals[try centering.best(rivals.map(at => items[at].fit), region)]
 }
 
 fn fill(items: [Item], region: Region) -> Cell {
