@@ -1,12 +1,11 @@
 // fitting-charts STOCK FOLDER [--rows N] [--columns N] [--sheets N] [--min-gain PERCENT]
 //   [--close-gaps]
 import cli
-import codec
 import io
 import printf
-import sha256
 import system
 import ./layout { BandCount, Limits, MinGain }
+import ./options { Options }
 import ./printout { File }
 import ./splits { SheetCount }
 import ./stock_file
@@ -15,7 +14,7 @@ import ./stock_file
 //
 // STOCK is a CSV file with one or more rows for each size. Its columns are gear, maker, model, size
 // and owned, and one for each measurement, which holds a range such as 170-178 cm or 150-170 lb.
-data Options {
+data Arguments {
   stock: cli.File,
   folder: cli.File,
   rows: BandCount = 8,  // the most rows that a sheet may have
@@ -25,8 +24,13 @@ data Options {
   close_gaps: Bool,  // let a model's sizes meet between whole numbers, as in 16-17 and 18-19 in
 }
 
-Options is cli.Cli {
+Arguments is cli.Cli {
   stock as "STOCK", folder as "FOLDER", min_gain as "--min-gain PERCENT"
+}
+
+fn Arguments.options(self) -> Options {
+  limits = Limits { rows: @rows, columns: @columns, min_gain: @min_gain }
+  Options { limits, most_sheets: @sheets, close_gaps: @close_gaps }
 }
 
 const exit_bad_stock: u8 = 1
@@ -35,13 +39,6 @@ const exit_cannot_save: u8 = 3
 
 fn report(exit_code: u8, message: Str) -> u8 {
   io.report(exit_code, "fitting-charts: {system.unquoted_line(message)}")
-}
-
-// A short code that changes with the stock file or the options.
-fn edition(text: Str, limits: Limits, sheets: SheetCount, close_gaps: Bool) -> Text {
-  spread = if sheets > 1 { "--sheets {sheets} " } else { "" }
-  flag = if close_gaps { "--close-gaps " } else { "" }
-  codec.hex(sha256.sha256("{spread}{flag}{limits} {text}")[..3])
 }
 
 fn would_replace(stock: Path, folder: Path, files: [File]) -> Bool {
@@ -69,14 +66,16 @@ fn main() -> u8 {
 
   // The pages are made from the stock as it was read, and gaps are closed just when that's asked
   // for.
-  claim before printout.make(stock, _, _, close_gaps, _) {
+  claim before printout.make(stock, options, _) {
     any stock_file.parse(_) returned parsed { stock == parsed }
-      and any cli.read<Options>(_, _, _, _, _) returned asked { close_gaps == asked.close_gaps }
+      and any cli.read<Arguments>(_, _, _, _, _) returned asked {
+        options.close_gaps == asked.close_gaps
+      }
   }
 
-  options = cli.read<Options>("fitting-charts") catch e { return cli.report(e) }
-  name = options.stock.text()
-  bytes = io.read(options.stock.path()) catch e {
+  arguments = cli.read<Arguments>("fitting-charts") catch e { return cli.report(e) }
+  name = arguments.stock.text()
+  bytes = io.read(arguments.stock.path()) catch e {
     return report(exit_cannot_start, "{e.unquoted()}")
   }
 
@@ -89,12 +88,11 @@ fn main() -> u8 {
     return exit_bad_stock
   }
 
-  limits = Limits { rows: options.rows, columns: options.columns, min_gain: options.min_gain }
-  code = edition(text, limits, options.sheets, options.close_gaps)
-  made = printout.make(stock, limits, options.sheets, options.close_gaps, code)
-  folder = options.folder.path()
+  options = arguments.options()
+  made = printout.make(stock, options, options.edition(text))
+  folder = arguments.folder.path()
   {
-    if would_replace(options.stock.path(), folder, made.files) {
+    if would_replace(arguments.stock.path(), folder, made.files) {
       return report(exit_cannot_start, "{name}: one of the pages would replace this file")
     }
 
@@ -104,6 +102,8 @@ fn main() -> u8 {
   }
 
   for line in made.summary { Console.print(printf.replace_control_chars(line)) }
-  Console.print("Saved in {options.folder.text()}: {made.files.map(file => file.name).join(", ")}")
+  Console.print(
+    "Saved in {arguments.folder.text()}: {made.files.map(file => file.name).join(", ")}"
+  )
   0
 }

@@ -64,8 +64,7 @@ test "it saves every page, and sums up the charts" with scenarios {
 
 test "the options limit a chart's size, and change its edition" with scenarios {
   with_tool(() => {
-    limits = Limits { rows: 8, columns: 7, min_gain: 2 }
-    footer = "<footer>Edition {edition(two_suits, limits, sheets: 1, close_gaps: false)}</footer>"
+    footer = "<footer>Edition bb01c9</footer>"
     _ = run_command("stock.csv out")
     expect page_text("charts-metric").contains(footer)
     expect run_command("stock.csv out --rows 2 --columns 1").stdout

@@ -3,13 +3,13 @@ import markup
 import ./chart { Chart }
 import ./coverage { Loss }
 import ./gaps
-import ./layout { Limits }
+import ./options { Options }
 import ./page
 import ./rack_tags
 import ./reports
 import ./scale { System }
 import ./sheet { Sheet }
-import ./splits { SheetCount }
+import ./splits
 import ./stock { Gear }
 import ./wall_chart
 
@@ -54,36 +54,30 @@ fn file(name: Str, title: Str, edition: Str, sheets: [Html]) -> File {
   File { name: "{name}.html", contents: page.document(title, edition, sheets) }
 }
 
-spec fn is_charted(gear: Gear, stock: [Gear], close_gaps: Bool) -> Bool {
+spec fn is_charted(gear: Gear, stock: [Gear], options: Options) -> Bool {
   any written in stock {
-    gear == if close_gaps { gaps.close(written) } else { written }
+    gear == if options.close_gaps { gaps.close(written) } else { written }
   }
 }
 
-pub fn make(
-  stock: [Gear],
-  limits: Limits,
-  most_sheets: SheetCount,
-  close_gaps: Bool,
-  edition: Str,
-) -> Printout {
+pub fn make(stock: [Gear], options: Options, edition: Str) -> Printout {
   // The rack tags always get the makers' own ranges.
   claim before rack_tags.sheet(gear, _) { stock.has(gear) }
 
   // The charts and the lists get the closed ranges with the option, and the makers' own without it.
-  claim before splits.plan(gear, _, _, _) { is_charted(gear, stock, close_gaps) }
-  claim before reports.nothing_fits_sheet(gear) { is_charted(gear, stock, close_gaps) }
-  claim before reports.lost_coverage_sheet(gear, _, _, _) { is_charted(gear, stock, close_gaps) }
+  claim before splits.plan(gear, _, _, _) { is_charted(gear, stock, options) }
+  claim before reports.nothing_fits_sheet(gear) { is_charted(gear, stock, options) }
+  claim before reports.lost_coverage_sheet(gear, _, _, _) { is_charted(gear, stock, options) }
   claim before coverage.lost(items, _) {
-    any gear: Gear { items == gear.items and is_charted(gear, stock, close_gaps) }
+    any gear: Gear { items == gear.items and is_charted(gear, stock, options) }
   }
 
-  charted = stock.map(gear => if close_gaps { gaps.close(gear) } else { gear })
+  charted = stock.map(gear => if options.close_gaps { gaps.close(gear) } else { gear })
   var files = List<File>(), lost_sheets = List<Html>(), lines = List<Text>()
   for system in System.all {
     var sheets = List<Html>()
     for gear in charted {
-      chart = splits.plan(gear, system, limits, most_sheets)
+      chart = splits.plan(gear, system, options.limits, options.most_sheets)
       losses = coverage.lost(gear.items, chart)
       sheets.append(wall_chart.sheets(gear, system, chart))
       lost_sheets.push(reports.lost_coverage_sheet(gear, system, chart, losses))
@@ -95,7 +89,7 @@ pub fn make(
 
   for gear in stock { lines.append(added_up(gear)) }
   for gear in stock {
-    if not close_gaps and gaps.would_widen_stock(gear) {
+    if not options.close_gaps and gaps.would_widen_stock(gear) {
       lines.push("{gear.name}: some sizes leave gaps between whole numbers; see --close-gaps")
     }
   }
