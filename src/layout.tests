@@ -1,6 +1,6 @@
 import ./samples { item, wetsuits }
 import ./scale { System }
-import ./splits
+import ./planner
 import ./stock { Gear }
 
 // A slow and obvious score, which looks at every size for every cell.
@@ -66,7 +66,7 @@ fn headings(
   columns: BandCount,
   min_gain: MinGain = 0,
 ) -> List<Text> {
-  planned = splits.plan(gear, system, Limits { rows, columns, min_gain }, 1) else return []
+  planned = planner.plan(gear, system, Limits { rows, columns, min_gain }, 1) else return []
   planned.sheets.flat_map(sheet => sheet.rows.headings() + sheet.columns.headings())
 }
 

@@ -7,7 +7,7 @@ import system
 import ./layout { BandCount, Limits, MinGain }
 import ./options { Options }
 import ./printout { File }
-import ./splits { SheetCount }
+import ./planner { SheetCount }
 import ./stock_file
 
 // Makes a rental counter's fitting charts from STOCK, and saves them in FOLDER.

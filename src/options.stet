@@ -2,7 +2,7 @@
 import codec
 import sha256
 import ./layout { Limits }
-import ./splits { SheetCount }
+import ./planner { SheetCount }
 
 // `limits` are for each sheet by itself.
 pub data Options { limits: Limits, most_sheets: SheetCount, close_gaps: Bool }

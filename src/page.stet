@@ -6,9 +6,9 @@ import ./stock { Item }
 const style: Html = embed "style.html"
 const tint_count = 8  // style.html has this many.
 
-// Each section starts a new sheet. `edition` lets staff see whether two sheets belong together.
+// Each section starts a new piece of paper. `edition` lets staff see whether two belong together.
 pub fn document(title: Str, edition: Str, sections: [Html]) -> Html {
-  sheets: List<Html> = sections.map(section => """
+  body: List<Html> = sections.map(section => """
     <section>
     {section}
     <footer>Edition {edition}</footer>
@@ -21,7 +21,7 @@ pub fn document(title: Str, edition: Str, sections: [Html]) -> Html {
     <html lang="en">
     <meta charset="utf-8">
     <title>{title}</title>
-    {style}{sheets}</html>
+    {style}{body}</html>
 
     """
 }

@@ -9,7 +9,7 @@ import ./rack_tags
 import ./reports
 import ./scale { System }
 import ./sheet { Sheet }
-import ./splits
+import ./planner
 import ./stock { Gear }
 import ./wall_chart
 
@@ -44,14 +44,14 @@ fn summary(gear: Gear, system: System, chart: Chart?, losses: [Loss]) -> List<Te
 
 // Returns a line for each size that's on several rows, so that a row pasted twice gets noticed.
 fn added_up(gear: Gear) -> List<Text> {
-  gear.items.filter(item => item.row_count > 1).map(item => {
-    rows = item.row_count.with_commas()
+  gear.items.filter(item => item.purchase_count > 1).map(item => {
+    rows = item.purchase_count.with_commas()
     "{gear.name}: {item.name()} is on {rows} rows, {item.owned.with_commas()} owned in all"
   })
 }
 
-fn file(name: Str, title: Str, edition: Str, sheets: [Html]) -> File {
-  File { name: "{name}.html", contents: page.document(title, edition, sheets) }
+fn file(name: Str, title: Str, edition: Str, sections: [Html]) -> File {
+  File { name: "{name}.html", contents: page.document(title, edition, sections) }
 }
 
 spec fn is_charted(gear: Gear, stock: [Gear], options: Options) -> Bool {
@@ -62,29 +62,29 @@ spec fn is_charted(gear: Gear, stock: [Gear], options: Options) -> Bool {
 
 pub fn make(stock: [Gear], options: Options, edition: Str) -> Printout {
   // The rack tags always get the makers' own ranges.
-  claim before rack_tags.sheet(gear, _) { stock.has(gear) }
+  claim before rack_tags.section(gear, _) { stock.has(gear) }
 
   // The charts and the lists get the closed ranges with the option, and the makers' own without it.
-  claim before splits.plan(gear, _, _, _) { is_charted(gear, stock, options) }
-  claim before reports.nothing_fits_sheet(gear) { is_charted(gear, stock, options) }
-  claim before reports.lost_coverage_sheet(gear, _, _, _) { is_charted(gear, stock, options) }
+  claim before planner.plan(gear, _, _, _) { is_charted(gear, stock, options) }
+  claim before reports.nothing_fits_section(gear) { is_charted(gear, stock, options) }
+  claim before reports.lost_coverage_section(gear, _, _, _) { is_charted(gear, stock, options) }
   claim before coverage.lost(items, _) {
     any gear: Gear { items == gear.items and is_charted(gear, stock, options) }
   }
 
   charted = stock.map(gear => if options.close_gaps { gaps.close(gear) } else { gear })
-  var files = List<File>(), lost_sheets = List<Html>(), lines = List<Text>()
+  var files = List<File>(), lost_sections = List<Html>(), lines = List<Text>()
   for system in System.all {
-    var sheets = List<Html>()
+    var sections = List<Html>()
     for gear in charted {
-      chart = splits.plan(gear, system, options.limits, options.most_sheets)
+      chart = planner.plan(gear, system, options.limits, options.most_sheets)
       losses = coverage.lost(gear.items, chart)
-      sheets.append(wall_chart.sheets(gear, system, chart))
-      lost_sheets.push(reports.lost_coverage_sheet(gear, system, chart, losses))
+      sections.append(wall_chart.sections(gear, system, chart))
+      lost_sections.push(reports.lost_coverage_section(gear, system, chart, losses))
       lines.append(summary(gear, system, chart, losses))
     }
 
-    files.push(file("charts-{system.name}", "{system.title} fitting charts", edition, sheets))
+    files.push(file("charts-{system.name}", "{system.title} fitting charts", edition, sections))
   }
 
   for gear in stock { lines.append(added_up(gear)) }
@@ -94,10 +94,10 @@ pub fn make(stock: [Gear], options: Options, edition: Str) -> Printout {
     }
   }
 
-  tag_sheets = stock.map(gear => rack_tags.sheet(gear, edition))
-  nothing_fits_sheets = charted.map(gear => reports.nothing_fits_sheet(gear))
-  files.push(file("rack-tags", "Rack tags", edition, tag_sheets))
-  files.push(file("nothing-fits", "People nothing fits", edition, nothing_fits_sheets))
-  files.push(file("lost-coverage", "Lost coverage", edition, lost_sheets))
+  tag_sections = stock.map(gear => rack_tags.section(gear, edition))
+  nothing_fits_sections = charted.map(gear => reports.nothing_fits_section(gear))
+  files.push(file("rack-tags", "Rack tags", edition, tag_sections))
+  files.push(file("nothing-fits", "People nothing fits", edition, nothing_fits_sections))
+  files.push(file("lost-coverage", "Lost coverage", edition, lost_sections))
   Printout { files, summary: lines }
 }

@@ -32,7 +32,7 @@ fn range_row(measurement: Measurement, span: Span) -> Html {
   "<tr><th>{measurement.name}</th><td>{metric}</td><td>{customary}</td></tr>"
 }
 
-// A tag gets cut out of its sheet, so it carries the edition code itself.
+// A tag gets cut out of its page, so it carries the edition code itself.
 fn tag(gear: Gear, item: Item, tint: Str, edition: Str) -> Html {
   """
     <div class="tag">
@@ -45,7 +45,7 @@ fn tag(gear: Gear, item: Item, tint: Str, edition: Str) -> Html {
     """
 }
 
-pub fn sheet(gear: Gear, edition: Str) -> Html {
+pub fn section(gear: Gear, edition: Str) -> Html {
   tints = page.tints(gear.items)
   var tags = List<Html>()
   for at, item in gear.items {

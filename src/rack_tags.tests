@@ -1,6 +1,6 @@
 import ./samples { item, wetsuits }
 
-fn printed(items: [Item]) -> Text { sheet(wetsuits(items), "c0ffee").text() }
+fn printed(items: [Item]) -> Text { section(wetsuits(items), "c0ffee").text() }
 
 test "a tag has the size, the count, the edition and both ranges, rounded inward" {
   expect printed([item("M", 6, "170-178 cm", "150-170 lb")]).lines() == [

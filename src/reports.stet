@@ -31,7 +31,7 @@ fn size_listing(items: [Item]) -> Html {
   listing(["Size", "Owned"], items.map(item => "<td>{item.name()}</td><td>{item.owned}</td>"))
 }
 
-pub fn nothing_fits_sheet(gear: Gear) -> Html {
+pub fn nothing_fits_section(gear: Gear) -> Html {
   rows: List<Html> = coverage.nothing_fits(gear.items)
     .map(region => "{people(gear, :metric, region)}{people(gear, :customary, region)}")
   """
@@ -62,7 +62,7 @@ fn fallback_listing(gear: Gear, system: System, cells: [Cell]) -> Html {
   listing([gear.row.name, gear.column.name, "Sizes that fit part of the box"], rows)
 }
 
-pub fn lost_coverage_sheet(gear: Gear, system: System, chart: Chart?, losses: [Loss]) -> Html {
+pub fn lost_coverage_section(gear: Gear, system: System, chart: Chart?, losses: [Loss]) -> Html {
   overview = match coverage.percent_covered(chart, losses) {
     some(percent) => "The chart covers {percent}% of the measurements that the stock fits."
     none => "Nothing is in stock."

@@ -1,6 +1,6 @@
 import ./layout { BandCount, Limits, MinGain }
 import ./samples { item, wetsuits }
-import ./splits { SheetCount }
+import ./planner { SheetCount }
 
 fn adult() -> Item { item("One", 10, "150-200 cm", "45-110 kg") }
 
@@ -13,7 +13,7 @@ fn rows_of(
   columns: BandCount = 7,
   min_gain: MinGain = 2,
 ) -> List<Text> {
-  planned = splits.plan(wetsuits(items), :metric, Limits { rows: 8, columns, min_gain }, sheets)
+  planned = planner.plan(wetsuits(items), :metric, Limits { rows: 8, columns, min_gain }, sheets)
     else return []
   planned.sheets.map(sheet => sheet.rows.headings().join(", "))
 }

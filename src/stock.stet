@@ -3,8 +3,16 @@ import ./region { Region }
 import ./scale { Scale, System }
 import ./units { Dimension }
 
-// One size of one model. `owned` is the total of its rows in the stock file.
-pub data Item { maker: Text, model: Text, size: Text, owned: Size, fit: Region, row_count: Int = 1 }
+// One size of one model. Each of its rows in the stock file is a purchase, and `owned` is their
+// total.
+pub data Item {
+  maker: Text,
+  model: Text,
+  size: Text,
+  owned: Size,
+  fit: Region,
+  purchase_count: Int = 1,
+}
 
 pub data Measurement { name: Text, dimension: Dimension }
 

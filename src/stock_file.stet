@@ -5,7 +5,9 @@ import ./stock_file/cells { Table }
 import ./stock_file/headings { Headings }
 import ./stock_file/mistakes { Mistake, Mistakes, only_mistake }
 import ./stock_file/purchase { Purchase }
-import ./stock_file/rules { has_distinct_names, makes_sense, row_count, total_owned, written_total }
+import ./stock_file/rules {
+  has_distinct_names, makes_sense, purchase_count, total_owned, written_total,
+}
 import ./stock_file/tally { Tally }
 
 // Returns each kind of gear, and each of its sizes, in the order of their first rows.
@@ -19,7 +21,7 @@ pub fn parse(text: Str) -> List<Gear> {
   }
 
   // No row is passed over: each one under the headings is counted toward a size.
-  claim if succeeds { row_count(result) == cells.split(text).rows.size }
+  claim if succeeds { purchase_count(result) == cells.split(text).rows.size }
 
   // Every piece of gear is counted exactly once, and toward the size that its row names.
   claim if succeeds {
@@ -37,7 +39,7 @@ pub fn parse(text: Str) -> List<Gear> {
 
   var so_far = Tally(), all = List<Mistake>()
   for done, row in rows {
-    invariant if all.is_empty() { row_count(so_far.stock()) == done }
+    invariant if all.is_empty() { purchase_count(so_far.stock()) == done }
     invariant if all.is_empty() {
       every gear_key: Text, size: SizeKey {
         total_owned(gear_key, size, so_far.stock())

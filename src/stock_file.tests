@@ -17,7 +17,7 @@ fn mistakes(text: Str) -> List<Text> {
 // Returns each size's gear, name, number of rows and total.
 fn sizes(text: Str) -> List<(Text, Text, Int, Int)> {
   parse(text).flat_map(gear => {
-    gear.items.map(item => (gear.name, item.name(), item.row_count, Int(item.owned)))
+    gear.items.map(item => (gear.name, item.name(), item.purchase_count, Int(item.owned)))
   })
 }
 

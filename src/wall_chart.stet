@@ -38,24 +38,24 @@ fn grid(gear: Gear, sheet: Sheet) -> Html {
     """
 }
 
-// Returns what goes on each piece of paper.
-pub fn sheets(gear: Gear, system: System, chart: Chart?) -> List<Html> {
+// Returns a section for each sheet, or one that says that there's no chart.
+pub fn sections(gear: Gear, system: System, chart: Chart?) -> List<Html> {
   name: Html = "{gear.name} <small>{system.title}</small>"
   shown = chart
     else return ["<h1>{name}</h1>\n<p>Nothing in stock can go on this chart. Ask the manager.</p>"]
 
   if shown.sheets is [only] { return ["<h1>{name}</h1>\n{grid(gear, only)}"] }
   whom = shown.titles().map(title => "{gear.row.name} {title}")
-  var papers = List<Html>()
+  var printed = List<Html>()
   for at, sheet in shown.sheets {
     var others = List.filled_by(whom.size, other => "Sheet {other + 1}: {whom[other]}")
     _ = others.remove(at)
-    papers.push("""
+    printed.push("""
       <h1>{name}<br>Sheet {at + 1} of {whom.size}: {whom[at]}</h1>
       <p>{others.join(" · ")}</p>
       {grid(gear, sheet)}
       """)
   }
 
-  papers
+  printed
 }

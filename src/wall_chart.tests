@@ -3,7 +3,7 @@ import ./samples { item, wetsuits }
 
 fn printed(items: [Item]) -> Text {
   lines = Grid { rows: [160, 170, 180], columns: [55, 70, 80] }
-  sheets(wetsuits(items), :metric, Chart(items, :centimeters, :kilograms, [lines]))[0].text()
+  sections(wetsuits(items), :metric, Chart(items, :centimeters, :kilograms, [lines]))[0].text()
 }
 
 test "each cell is printed under its own headings" {
@@ -23,8 +23,8 @@ test "a name can't become markup" {
   expect printed([item("<i>S&M", 1, "160-180 cm", "55-70 kg")]).contains("<b>&lt;i&gt;S&amp;M</b>")
 }
 
-test "gear with no chart still gets a sheet" {
-  expect sheets(wetsuits([]), :customary, none).map(sheet => copy sheet.text()) == [
+test "gear with no chart still gets a section" {
+  expect sections(wetsuits([]), :customary, none).map(section => copy section.text()) == [
     "<h1>Wetsuits <small>US customary</small></h1>\n"
       + "<p>Nothing in stock can go on this chart. Ask the manager.</p>",
   ]
@@ -34,7 +34,7 @@ test "each of several sheets says whom it's for, and whom the others are for" {
   other = Item { ..item("2", 1, "170-190 cm", "55-80 kg"), maker: "Orca", model: "Fin" }
   items = [item("S", 2, "160-170 cm", "55-80 kg"), other]
   grids = [160, 170, 180].map(top => Grid { rows: [top, top + 10], columns: [55, 80] })
-  printed_sheets = sheets(wetsuits(items), :metric, Chart(items, :centimeters, :kilograms, grids))
+  printed_sheets = sections(wetsuits(items), :metric, Chart(items, :centimeters, :kilograms, grids))
   expect printed_sheets.size == 3
   expect printed_sheets[1].text().lines()[..2] == [
     "<h1>Wetsuits <small>Metric</small><br>Sheet 2 of 3: Height 170 to under 180 cm</h1>",

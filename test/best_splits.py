@@ -5,7 +5,7 @@ from functools import cache
 from itertools import combinations, pairwise
 from pathlib import Path
 
-from pages import CM, FIXED, read_chart, read_stock, run, wall_sheets
+from pages import CM, FIXED, read_chart, read_stock, run, wall_sections
 from shops import measure
 
 MOST_SHEETS = 4
@@ -87,7 +87,7 @@ def check(rows, columns, min_gain):
     for most_sheets in range(1, MOST_SHEETS + 1):
         run("stock.csv", rows, columns, min_gain, most_sheets=most_sheets)
         for gear in stock:
-            walls = wall_sheets(gear, "metric")
+            walls = wall_sections(gear, "metric")
             made[gear.name, most_sheets] = [read_chart(gear, "metric", wall) for wall in walls]
 
     for gear in stock:

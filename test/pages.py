@@ -30,7 +30,7 @@ SCALES = {
     "lb": Scale(POUND // 10, POUND),
 }
 
-Item = namedtuple("Item", "name model owned row column row_count")
+Item = namedtuple("Item", "name model owned row column purchase_count")
 Chart = namedtuple("Chart", "rows columns cells")
 
 
@@ -171,13 +171,13 @@ def text(markup):
     return html.unescape(re.sub("<.*?>", "", markup))
 
 
-def sheets(name):
+def sections(name):
     return Path("out", name + ".html").read_text(encoding="utf-8").split("<section>")[1:]
 
 
-def wall_sheets(gear, system):
+def wall_sections(gear, system):
     start = f"{gear.name} {TITLES[system]}"
-    return [sheet for sheet in sheets("charts-" + system) if text(sheet).lstrip().startswith(start)]
+    return [section for section in sections("charts-" + system) if text(section).lstrip().startswith(start)]
 
 
 def body_rows(markup):
@@ -185,11 +185,11 @@ def body_rows(markup):
     return [re.findall("<t[hd].*?>(.*?)</t[hd]>", row) for row in rows]
 
 
-def read_chart(gear, system, sheet):
+def read_chart(gear, system, section):
     """`cells` has the names in each box, by its row and column, with the first choice first."""
-    headings = re.findall("<th scope='col'>(.*?)</th>", sheet)
+    headings = re.findall("<th scope='col'>(.*?)</th>", section)
     chart = Chart([], [gear.column.read(system, heading) for heading in headings], {})
-    for heading, *boxes in body_rows(sheet):
+    for heading, *boxes in body_rows(section):
         chart.rows.append(gear.row.read(system, heading))
         for column, box in zip(chart.columns, boxes, strict=True):
             found = re.fullmatch(

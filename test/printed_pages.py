@@ -12,7 +12,7 @@ from fractions import Fraction
 from pathlib import Path
 
 from pages import FAR, FIXED, MARKS, SYSTEMS, TITLES, UNITS, Chart, Span
-from pages import body_rows, closed, read_chart, read_stock, run, sheets, text, wall_sheets
+from pages import body_rows, closed, read_chart, read_stock, run, sections, text, wall_sections
 from pages import name_key, written_range
 
 
@@ -145,8 +145,8 @@ def people(*lists):
             yield (x, y), down_count * across_count, [a & b for a, b in zip(down, sets)]
 
 
-def check_nothing_fits(gear, system, sheet):
-    listing, not_owned = sheet.split("<h2>")
+def check_nothing_fits(gear, system, section):
+    listing, not_owned = section.split("<h2>")
     at = 2 * SYSTEMS.index(system)
     lines = [
         (gear.row.read(system, line[at]), gear.column.read(system, line[at + 1]))
@@ -201,11 +201,11 @@ def check_lost_fallbacks(gear, chart, lines):
     assert lines == expected, lines
 
 
-def check_lost_coverage(gear, system, grids, whom, sheet):
+def check_lost_coverage(gear, system, grids, whom, section):
     """Returns the lines that the run should have printed for this chart."""
     chart = Chart(None, None, {box: names for grid in grids for box, names in grid.cells.items()})
     sizes = [f"{counted(grid.rows, 'row')} by {counted(grid.columns, 'column')}" for grid in grids]
-    overview, lost, fallbacks, left_off = sheet.split("<h2>")
+    overview, lost, fallbacks, left_off = section.split("<h2>")
     percent = check_lost_people(gear, chart, read_lines(gear, system, lost))
     check_lost_fallbacks(gear, chart, read_lines(gear, system, fallbacks))
     named = {name for names in chart.cells.values() for name in names}
@@ -232,9 +232,9 @@ def counted(things, noun):
     return f"{len(things)} {noun}" + "s" * (len(things) != 1)
 
 
-def check_tags(gear, sheet):
-    edition = re.search("<footer>(Edition [0-9a-f]{6})</footer>", sheet)[1]
-    for tag, item in zip(sheet.split('<div class="tag">')[1:], gear.in_stock(), strict=True):
+def check_tags(gear, section):
+    edition = re.search("<footer>(Edition [0-9a-f]{6})</footer>", section)[1]
+    for tag, item in zip(section.split('<div class="tag">')[1:], gear.in_stock(), strict=True):
         assert text(tag).split("\n")[1] == item.name
         assert f"{gear.name} · {item.owned} owned" in text(tag)
         assert f'<p class="edition">{edition}</p>\n</div>' in tag
@@ -250,9 +250,9 @@ def check_tags(gear, sheet):
 
 
 def titled(name, titles):
-    """Returns a page's sheets, which have to have these titles."""
-    found = sheets(name)
-    assert [text(re.search("<h1>.*</h1>", sheet)[0]) for sheet in found] == titles
+    """Returns a page's sections, which have to have these titles."""
+    found = sections(name)
+    assert [text(re.search("<h1>.*</h1>", section)[0]) for section in found] == titles
     return found
 
 
@@ -266,14 +266,14 @@ def check(path, row_limit=8, column_limit=7, min_gain=2, close_gaps=False, most_
     lost = titled("lost-coverage", [f"{g.name} Lost coverage, {TITLES[s]} chart" for g, s in pairs])
     footer = re.search("<footer>.*</footer>", tags[0])[0]
     for system in SYSTEMS:
-        walls = sheets("charts-" + system)
-        assert walls == [wall for gear in stock for wall in wall_sheets(gear, system)]
+        walls = sections("charts-" + system)
+        assert walls == [wall for gear in stock for wall in wall_sections(gear, system)]
         assert all(footer in wall for wall in walls)
-    for gear, sheet in zip(written, tags):
-        check_tags(gear, sheet)
+    for gear, section in zip(written, tags):
+        check_tags(gear, section)
     lines = []
     for at, (gear, system) in enumerate(pairs):
-        walls = wall_sheets(gear, system)
+        walls = wall_sections(gear, system)
         assert 1 <= len(walls) <= most_sheets
         grids = [read_chart(gear, system, wall) for wall in walls]
         splits = [grid.rows[0].low for grid in grids[1:]] + [None]
@@ -287,10 +287,10 @@ def check(path, row_limit=8, column_limit=7, min_gain=2, close_gaps=False, most_
         lines += check_lost_coverage(gear, system, grids, whom, lost[at])
         check_nothing_fits(gear, system, unfitted[at % len(stock)])
     lines += [
-        f"{gear.name}: {item.name} is on {item.row_count:,} rows, {item.owned:,} owned in all"
+        f"{gear.name}: {item.name} is on {item.purchase_count:,} rows, {item.owned:,} owned in all"
         for gear in written
         for item in gear.items
-        if item.row_count > 1
+        if item.purchase_count > 1
     ]
     assert summary[:-1] == lines + [
         f"{gear.name}: some sizes leave gaps between whole numbers; see --close-gaps"
@@ -437,7 +437,7 @@ def check_as_if_typed(path, most_sheets=1):
     def outcome(stock_path, close_gaps):
         summary = run(stock_path, 8, 7, 2, close_gaps, most_sheets)
         names = ["charts-metric", "charts-customary", "nothing-fits", "lost-coverage"]
-        return summary, [sheet.split("<footer>")[0] for name in names for sheet in sheets(name)]
+        return summary, [section.split("<footer>")[0] for name in names for section in sections(name)]
 
     write_closed_copy(path, "closed.csv")
     assert outcome(path, True) == outcome("closed.csv", False)
@@ -446,8 +446,8 @@ def check_as_if_typed(path, most_sheets=1):
 def check_only_charts_change(path):
     def outcome(most_sheets):
         run(path, 2, 2, 2, most_sheets=most_sheets)
-        found = sheets("rack-tags") + sheets("nothing-fits")
-        return [re.sub("Edition [0-9a-f]{6}", "", sheet) for sheet in found]
+        found = sections("rack-tags") + sections("nothing-fits")
+        return [re.sub("Edition [0-9a-f]{6}", "", section) for section in found]
 
     assert outcome(1) == outcome(4)
 

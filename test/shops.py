@@ -3,7 +3,7 @@ import random
 from collections import namedtuple
 from pathlib import Path
 
-from pages import FIXED, SYSTEMS, read_chart, read_stock, run, sheets
+from pages import FIXED, SYSTEMS, read_chart, read_stock, run, sections
 
 SHOP_COUNT = 30
 ROWS, COLUMNS, MIN_GAIN = 8, 7, 2  # These are the program's defaults.
@@ -71,9 +71,9 @@ def make_charts(min_gain):
     write_stock("shops.csv")
     run("shops.csv", ROWS, COLUMNS, min_gain)
     return {
-        f"{gear.name}, {system}": measure(gear, system, read_chart(gear, system, sheet))
+        f"{gear.name}, {system}": measure(gear, system, read_chart(gear, system, section))
         for system in SYSTEMS
-        for gear, sheet in zip(read_stock("shops.csv"), sheets("charts-" + system), strict=True)
+        for gear, section in zip(read_stock("shops.csv"), sections("charts-" + system), strict=True)
     }
 
 

@@ -17,7 +17,7 @@ pub type Purchase {
   pub readonly item: Item,
 }
   claim makes_sense(@down) and makes_sense(@across)
-  claim @item.row_count == 1
+  claim @item.purchase_count == 1
 
 pub fn Purchase.mistake(self, message: Str) -> Mistake { Mistake { line: @line, message } }
 

@@ -78,6 +78,6 @@ pub spec fn total_owned(gear_key: Text, size: SizeKey, all: [Gear]) -> Int {
   all.sum(gear => count_in(gear_key, size, gear))
 }
 
-pub spec fn row_count(all: [Gear]) -> Int {
-  all.sum(gear => gear.items.sum(item => item.row_count))
+pub spec fn purchase_count(all: [Gear]) -> Int {
+  all.sum(gear => gear.items.sum(item => item.purchase_count))
 }

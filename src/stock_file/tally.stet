@@ -3,7 +3,7 @@ import ../keys { PrintedKey, SizeKey, printed_size_key, size_key }
 import ../names { name_key }
 import ../stock { Gear, Item, Measurement }
 import ./purchase { Purchase }
-import ./rules { count_in, count_of, has_distinct_names, makes_sense, row_count, total_owned }
+import ./rules { count_in, count_of, has_distinct_names, makes_sense, purchase_count, total_owned }
 
 // A size's first line in the file, and its position among its gear's items.
 data Place { line: Int, at: Size }
@@ -31,9 +31,9 @@ fn added_up(gear: Gear, place: Place, bought: Purchase) -> Item {
 
   // The size keeps its spelling, and a row that agrees with it is only refused for its total.
   claim if succeeds {
-    result == Item { ..first, owned: result.owned, row_count: result.row_count }
+    result == Item { ..first, owned: result.owned, purchase_count: result.purchase_count }
       and result.owned == first.owned + bought.item.owned
-      and result.row_count == first.row_count + bought.item.row_count
+      and result.purchase_count == first.purchase_count + bought.item.purchase_count
   }
 
   claim succeeds
@@ -56,7 +56,7 @@ fn added_up(gear: Gear, place: Place, bought: Purchase) -> Item {
 
   owned = Size.of(so_far.owned + item.owned)
     else fail bought.mistake("this row makes the total for {item.name()} too large to count")
-  Item { ..so_far, owned, row_count: so_far.row_count + item.row_count }
+  Item { ..so_far, owned, purchase_count: so_far.purchase_count + item.purchase_count }
 }
 
 fn described(measurement: Measurement) -> Text {
@@ -66,7 +66,8 @@ fn described(measurement: Measurement) -> Text {
 fn Rack.add(edit self, bought: Purchase) {
   claim @gear.name == (old @gear).name
   claim if succeeds {
-    @gear.items.sum(item => item.row_count) == (old @gear).items.sum(item => item.row_count) + 1
+    @gear.items.sum(item => item.purchase_count)
+      == (old @gear).items.sum(item => item.purchase_count) + 1
   }
 
   claim if succeeds {
@@ -109,7 +110,10 @@ pub fn Tally.stock(self) -> List<Gear> {
 }
 
 pub fn Tally.add(edit self, bought: Purchase) {
-  claim if succeeds { row_count(@stock()) == row_count((old self).stock()) + 1 }
+  claim if succeeds {
+    purchase_count(@stock()) == purchase_count((old self).stock()) + 1
+  }
+
   claim if succeeds {
     every gear_key: Text, size: SizeKey {
       total_owned(gear_key, size, @stock())

@@ -1,4 +1,5 @@
-// Decides how many sheets a chart takes.
+// Makes each chart. It decides how many sheets are worth using, and leaves the splits to the drafts
+// module, the lines to layout, and any sheets that are left over to spare_sheets.
 import ./chart { Chart }
 import ./drafts { Draft, Drafts, keeps_to, total_score }
 import ./layout { Fit, Limits, Steps }
