@@ -3,6 +3,9 @@
 //
 // There isn't time for a full search of every part. So each begins as a rough draft, and only those
 // that look best are finished. The work is counted and not timed, so the result is repeatable.
+//
+// The numbers below are rules of thumb for sharing that work out. No proof depends on them, but
+// changing one can move a large stock's splits without changing its edition code.
 import ./chart { Grid }
 import ./layout { Fit, Limits, Steps }
 
@@ -12,8 +15,27 @@ const work_per_size = 200_000
 // Past this many sizes, more work would only keep the manager waiting.
 const most_sizes_counted = 500
 
+// Even the roughest draft gets this many random starts, and this much work for each climb.
 const rough_starts = 3
 const rough_climb_work = 30_000  // That's enough for all of a real shop's sizes.
+
+// One climb can get stuck on a poor layout, so a draft leaves out sizes to afford this many.
+const climbs_wanted = 8
+
+// But it never goes below this many sizes, which is more than a real shop has of one kind of gear.
+const fewest_sizes_searched = 32
+
+// Besides its random starts, a draft has a climb that starts from every line at once. Picking its
+// sizes and scoring its grid count as another.
+const overhead_climbs = 2
+
+// The survey gets no finer once it has used a fifth of the allowance. One more round would bring
+// that to four fifths, and the rest is for moving the splits and finishing the sheets.
+const survey_shares = 5
+
+// It isn't known how many drafts will be finished. So each takes a twelfth of the work that's left,
+// which gives the first ones a close look, and leaves some for however many follow.
+const finishing_shares = 12
 
 // A sheet that's laid out for just what the sizes fit within `part`. Its rows may stop short of
 // that.
@@ -61,13 +83,18 @@ fn overlap(a: Steps, b: Steps) -> Steps? {
   if low < high { Steps { low, high } } else { none }
 }
 
-// About how long one climb takes, which is mostly down to the number of different range ends.
-fn climb_work(fits: [Fit]) -> Int { (layout.candidate_count(fits) + 12).pow(2) + 40 * fits.size }
+// About how long one climb takes. That's mostly down to the number of different range ends, since
+// it scores a band between every two.
+fn climb_work(fits: [Fit]) -> Int {
+  setup_ends = 12    // Building its tables takes time even with few ends, so it counts as more.
+  work_per_fit = 40  // Each turn of the climb also goes through the sizes.
+  (layout.candidate_count(fits) + setup_ends).pow(2) + work_per_fit * fits.size
+}
 
 // Returns as many of the best-scoring sizes as can be climbed with this much work.
 fn affordable(fits: [Fit], work: Int) -> List<Fit> {
   ranked = fits.sorted_by(fit => -fit.score_alone())
-  var count = 32
+  var count = fewest_sizes_searched
   while count < ranked.size and climb_work(ranked.first_items(count + count / 2)) <= work {
     count += count / 2
   }
@@ -81,16 +108,17 @@ fn Drafts.lay_out(edit self, part: Steps, work: Int) -> Draft? {
 
   fits = @fits.filter_map(fit => Fit { ..fit, along: try overlap(fit.along, part) })
   if fits.is_empty() { return none }
-  searched = affordable(fits, max(work / 8, rough_climb_work))
+  searched = affordable(fits, max(work / climbs_wanted, rough_climb_work))
   starts = (work / climb_work(searched)).clamp(rough_starts, layout.most_starts)
-  @work_done += (starts + 2) * climb_work(searched)
+  @work_done += (starts + overhead_climbs) * climb_work(searched)
   grid = layout.best_grid(searched, @limits, starts)
   score = layout.score(fits, grid)
   if score > 0 { Draft { part, grid, score } } else { none }
 }
 
 // Returns the part's score, by a rough draft unless there's a finished one. With only a few cuts,
-// there's time for a closer look at each part.
+// there's time for a closer look at each part. There are about half as many parts as the square of
+// the cuts, so this shares out a quarter of the allowance.
 fn Drafts.estimate(edit self, part: Steps) -> Int {
   if not @known.has(part) {
     draft = @lay_out(part, @allowance() / (2 * @cuts.size.pow(2)))
@@ -106,7 +134,7 @@ pub fn Drafts.finish(edit self, stretch: Steps) -> Draft? {
 
   part = try overlap(stretch, @whole())
   if not @finished.has(part) {
-    draft = @lay_out(part, @work_left() / 12)
+    draft = @lay_out(part, @work_left() / finishing_shares)
     @known[part] = draft
     @finished.add(part)
   }
@@ -129,7 +157,7 @@ fn Drafts.survey(edit self) {
   last = @cuts.size - 1
   var spacing = 1
   while spacing < last { spacing *= 2 }
-  while spacing > 1 and @work_done < @allowance() / 5 {
+  while spacing > 1 and @work_done < @allowance() / survey_shares {
     spacing /= 2
     for from in 0..last by spacing {
       for to in from + spacing..last + spacing by spacing {

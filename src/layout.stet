@@ -24,6 +24,9 @@ pub fn Limits.gain_on(self, score: Int) -> Int { score * @min_gain.units / Perce
 
 pub const most_starts = 100
 
+// The starts times the square of the candidates stay within this. See `random_starts`.
+const most_search_work = 8_000_000
+
 const worth_of_any_size = 200  // See `Choices.worth`.
 
 // A range in whole steps of a scale.
@@ -212,7 +215,7 @@ fn climb(fits: [Fit], start: Lines, budget: Budget) -> Layout {
 // the budget's starts, and one with hundreds of different range ends gets fewer, so that it's done
 // in seconds.
 fn random_starts(fits: [Fit], budget: Budget) -> Int {
-  min(budget.starts, 8_000_000 / candidate_count(fits).pow(2))
+  min(budget.starts, most_search_work / candidate_count(fits).pow(2))
 }
 
 // Climbs from every candidate line across at once, and from random choices of them. The seed is
