@@ -13,7 +13,7 @@ test "a chart on several sheets has a line for each" {
     Grid { rows: [170, 190], columns: [55, 60, 70] },
   ]
   chart = Chart(items, :centimeters, :kilograms, grids)
-  expect summary(wetsuits(items), :metric, chart, coverage.lost(items, chart)) == [
+  expect chart_lines(wetsuits(items), :metric, chart, coverage.lost(items, chart)) == [
     "Wetsuits, metric: 2 sheets, covering 80% of what the stock fits, leaving off 1 size",
     "  Sheet 1, Height under 170 cm: 2 rows by 1 column",
     "  Sheet 2, Height 170 cm or more: 1 row by 2 columns",
