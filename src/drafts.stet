@@ -29,8 +29,8 @@ const fewest_sizes_searched = 32
 // sizes and scoring its grid count as another.
 const overhead_climbs = 2
 
-// The survey gets no finer once it has used a fifth of the allowance. One more round would bring
-// that to four fifths, and the rest is for moving the splits and finishing the sheets.
+// The survey begins no further round once it has used a fifth of the allowance. Its last round can
+// then bring that to about four fifths, which leaves some for moving splits and finishing sheets.
 const survey_shares = 5
 
 // It isn't known how many drafts will be finished. So each takes a twelfth of the work that's left,
