@@ -1,14 +1,26 @@
 // Reads the manager's spreadsheet, which has one or more rows for each size of each model.
 import ./keys { SizeKey }
 import ./stock { Gear }
-import ./stock_file/cells { Table }
+import ./stock_file/cells { Row, Table }
 import ./stock_file/headings { Headings }
 import ./stock_file/mistakes { Mistake, Mistakes, only_mistake }
 import ./stock_file/purchase { Purchase }
 import ./stock_file/rules {
-  has_distinct_names, makes_sense, purchase_count, total_owned, written_total,
+  has_distinct_names, makes_sense, purchase_count, total_owned, written_count, written_total,
 }
 import ./stock_file/tally { Tally }
+
+fn add_row(edit so_far: Tally, row: Row, columns: Headings) {
+  claim if succeeds {
+    every gear_key: Text, size: SizeKey {
+      total_owned(gear_key, size, so_far.stock())
+        == total_owned(gear_key, size, (old so_far).stock())
+          + written_count(gear_key, size, columns.names, row.cells)
+    }
+  }
+
+  so_far.add(Purchase(row, columns))
+}
 
 // Returns each kind of gear, and each of its sizes, in the order of their first rows.
 pub fn parse(text: Str) -> List<Gear> {
@@ -47,7 +59,7 @@ pub fn parse(text: Str) -> List<Gear> {
       }
     }
 
-    so_far.add(Purchase(row, columns)) catch mistake { all.push(mistake) }
+    add_row(edit so_far, row, columns) catch mistake { all.push(mistake) }
   }
 
   if not all.is_empty() { fail Mistakes { all } }

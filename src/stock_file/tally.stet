@@ -12,7 +12,7 @@ data Place { line: Int, at: Size }
 // tell apart are either added up or refused.
 type Rack { gear: Gear, places: Map<PrintedKey, Place> }
   claim has_distinct_names(@gear) and makes_sense(@gear.row) and makes_sense(@gear.column)
-  claim every item in @gear.items { @places.has(printed_size_key(item)) }
+  claim every item in @gear.items { @places.has(PrintedKey { name: name_key(item.name()) }) }
 
 // The first purchase of a kind of gear settles its spelling and its measurements.
 fn Rack.new(first: Purchase) -> Rack {
