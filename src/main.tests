@@ -14,9 +14,9 @@ pub fn with_tool(scene: fn()) {
   scenarios.run(main, autostart: false, files: [("stock.csv", two_suits)], scene)
 }
 
-pub fn write_stock(rows: [Str]) { write_file("stock.csv", "{header}{rows.join("\n")}\n") }
+pub fn write_stock(rows: [Text]) { write_file("stock.csv", "{header}{rows.join("\n")}\n") }
 
-pub fn success(summary: [Str]) -> CommandResult {
+pub fn success(summary: [Text]) -> CommandResult {
   CommandResult { stdout: "{summary.join("\n")}\n{saved}" }
 }
 

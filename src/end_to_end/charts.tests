@@ -1,7 +1,7 @@
 // What goes on a chart, and what its line in the summary says.
 import server/scenarios { run_command, write_file }
 import ../main { page_text, success, with_tool, write_stock }
-import ./stocks { header }
+import ./stocks { adult_and_child, header }
 
 test "a tie in a row that says under goes to the earlier row of the file" with scenarios {
   with_tool(() => {
@@ -21,10 +21,7 @@ test "a tie in a row that says under goes to the earlier row of the file" with s
 
 test "a chart's line counts the sizes in stock that it leaves off" with scenarios {
   with_tool(() => {
-    write_stock([
-      "Wetsuits,Tidewell,Breaker,One,10,150-200 cm,45-110 kg",
-      "Wetsuits,Tidewell,Minnow,6,10,110-120 cm,18-24 kg",
-    ])
+    write_file("stock.csv", adult_and_child)
     expect run_command("stock.csv out") == success([
       "Wetsuits, metric: 1 row by 1 column, covering 98% of what the stock fits, leaving off 1 size",
       "Wetsuits, customary: 1 row by 1 column, covering 93% of what the stock fits, leaving off 1 size",

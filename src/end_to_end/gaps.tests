@@ -1,7 +1,7 @@
 // The option --close-gaps, and the hint that a run gives without it.
 import server/scenarios { run_command, write_file }
 import ../main { has_edition, page_text, success, with_tool, write_stock }
-import ./stocks { packs }
+import ./stocks { packs, sheet_per_pack, sheet_per_pack_lines, wetsuits_and_vests }
 
 test "a run points out the gaps that --close-gaps would close" with scenarios {
   with_tool(() => {
@@ -30,14 +30,7 @@ test "a run points out no gap where a size with none owned lies between" with sc
 
 test "a run names just the gear with gaps, after all the charts" with scenarios {
   with_tool(() => {
-    write_stock([
-      "Wetsuits,Tidewell,Breaker,One,10,150-200 cm,45-110 kg",
-      "Wetsuits,Tidewell,Minnow,6,10,110-120 cm,18-24 kg",
-      "Wetsuits,Tidewell,Minnow,8,10,120-130 cm,24-28 kg",
-      "Wetsuits,Tidewell,Minnow,10,0,130-140 cm,28-34 kg",
-      "Vests,Nordhav,Bob,S,4,150-190 cm,40-59 kg",
-      "Vests,Nordhav,Bob,M,4,150-190 cm,60-80 kg",
-    ])
+    write_file("stock.csv", wetsuits_and_vests)
     expect run_command("stock.csv out") == success([
       "Wetsuits, metric: 1 row by 1 column, covering 97% of what the stock fits, leaving off 2 sizes",
       "Vests, metric: 1 row by 3 columns, covering 99% of what the stock fits",
@@ -144,15 +137,6 @@ test "two models that read the same share a color, but not their gaps" with scen
 test "gaps are closed before a chart is split" with scenarios {
   with_tool(() => {
     write_file("stock.csv", packs)
-    expect run_command("stock.csv out --sheets 3 --rows 1 --columns 1 --close-gaps") == success([
-      "Packs, metric: 3 sheets, covering 72% of what the stock fits",
-      "  Sheet 1, Torso under 45 cm: 1 row by 1 column",
-      "  Sheet 2, Torso 45 to under 50 cm: 1 row by 1 column",
-      "  Sheet 3, Torso 50 cm or more: 1 row by 1 column",
-      "Packs, customary: 3 sheets, covering 99% of what the stock fits",
-      "  Sheet 1, Torso under 17.5 in: 1 row by 1 column",
-      "  Sheet 2, Torso 17.5 to under 19.5 in: 1 row by 1 column",
-      "  Sheet 3, Torso 19.5 in or more: 1 row by 1 column",
-    ])
+    expect run_command("stock.csv out {sheet_per_pack}") == success(sheet_per_pack_lines)
   })
 }

@@ -1,19 +1,13 @@
 // A size that's on several rows of the stock file.
 import server/scenarios { run_command, write_file }
 import ../main { failure, page_text, success, with_tool, write_stock }
-import ./stocks { packs }
+import ./stocks { breaker_m, one_box_lines, packs, sheet_per_pack, sheet_per_pack_lines }
 
 test "a size on two rows gets one tag, with their total" with scenarios {
   with_tool(() => {
-    write_stock([
-      "Wetsuits,Tidewell,Breaker,M,6,170-180 cm,65-78 kg",
-      "Wetsuits,Tidewell,Breaker,M,4,170-180 cm,65-78 kg",
-    ])
-    expect run_command("stock.csv out") == success([
-      "Wetsuits, metric: 1 row by 1 column, covering 100% of what the stock fits",
-      "Wetsuits, customary: 1 row by 1 column, covering 83% of what the stock fits",
-      "Wetsuits: Tidewell Breaker M is on 2 rows, 10 owned in all",
-    ])
+    write_stock([breaker_m(6), breaker_m(4)])
+    expect run_command("stock.csv out")
+      == success(one_box_lines + ["Wetsuits: Tidewell Breaker M is on 2 rows, 10 owned in all"])
     expect page_text("rack-tags").count(`<div class="tag">`) == 1
     expect page_text("rack-tags").contains("Wetsuits · 10 owned")
   })
@@ -22,7 +16,7 @@ test "a size on two rows gets one tag, with their total" with scenarios {
 test "a size's total decides where the lines go" with scenarios {
   with_tool(() => {
     write_stock([
-      "Wetsuits,Tidewell,Breaker,M,3,170-180 cm,65-78 kg",
+      breaker_m(3),
       "Wetsuits,Tidewell,Breaker,L,8,180-190 cm,78-92 kg",
       "wetsuits,TIDEWELL, breaker ,m,5,170-180 cm,65-78 kg",
       "Wetsuits,Tidewell,Breaker,M,4,1.7-1.8 m,65-78 kg",
@@ -42,13 +36,10 @@ test "a curly apostrophe doesn't make a size its own fallback" with scenarios {
     write_stock([
       "Wetsuits,O'Neill,Reactor,M,4,170-180 cm,65-78 kg",
       "Wetsuits,O’Neill,Reactor,M,6,170-180 cm,65-78 kg",
-      "Wetsuits,Tidewell,Breaker,M,3,170-180 cm,65-78 kg",
+      breaker_m(3),
     ])
-    expect run_command("stock.csv out") == success([
-      "Wetsuits, metric: 1 row by 1 column, covering 100% of what the stock fits",
-      "Wetsuits, customary: 1 row by 1 column, covering 83% of what the stock fits",
-      "Wetsuits: O'Neill Reactor M is on 2 rows, 10 owned in all",
-    ])
+    expect run_command("stock.csv out")
+      == success(one_box_lines + ["Wetsuits: O'Neill Reactor M is on 2 rows, 10 owned in all"])
     expect page_text("rack-tags").count(`<div class="tag">`) == 2
     expect page_text("rack-tags").contains("Wetsuits · 10 owned")
     expect page_text("charts-metric")
@@ -72,11 +63,7 @@ test "two sizes that read the same are refused" with scenarios {
 
 test "a mistake in a size's later row is reported by its own line" with scenarios {
   with_tool(() => {
-    write_stock([
-      "Wetsuits,Tidewell,Breaker,M,6,170-180 cm,65-78 kg",
-      "Wetsuits,Tidewell,Breaker,M,4,170-180 cm,65-78 kg",
-      "Wetsuits,Tidewell,Breaker,M,-2,170-180 cm,65-78 kg",
-    ])
+    write_stock([breaker_m(6), breaker_m(4), breaker_m(-2)])
     expect run_command("stock.csv out")
       == failure(1, "stock.csv:4: owned is -2, but has to be a whole number, 0 or more")
   })
@@ -122,10 +109,7 @@ test "sizes that were added up are listed by gear, before any hint about gaps" w
 
 test "a size that adds up to 0 gets its line too" with scenarios {
   with_tool(() => {
-    write_stock([
-      "Wetsuits,Tidewell,Breaker,M,0,170-180 cm,65-78 kg",
-      "Wetsuits,Tidewell,Breaker,M,0,170-180 cm,65-78 kg",
-    ])
+    write_stock([breaker_m(0), breaker_m(0)])
     expect run_command("stock.csv out") == success([
       "Wetsuits, metric: none in stock",
       "Wetsuits, customary: none in stock",
@@ -136,13 +120,12 @@ test "a size that adds up to 0 gets its line too" with scenarios {
 
 test "the largest total can be charted" with scenarios {
   with_tool(() => {
-    half = "Wetsuits,Tidewell,Breaker,M,{1 << 55},170-180 cm,65-78 kg"
+    half = breaker_m(1 << 55)
     write_stock([half, half])
-    expect run_command("stock.csv out") == success([
-      "Wetsuits, metric: 1 row by 1 column, covering 100% of what the stock fits",
-      "Wetsuits, customary: 1 row by 1 column, covering 83% of what the stock fits",
-      "Wetsuits: Tidewell Breaker M is on 2 rows, 72,057,594,037,927,936 owned in all",
-    ])
+    expect run_command("stock.csv out") == success(
+      one_box_lines
+        + ["Wetsuits: Tidewell Breaker M is on 2 rows, 72,057,594,037,927,936 owned in all"]
+    )
   })
 }
 
@@ -152,16 +135,7 @@ test "rows are added up before gaps are closed and a chart is split" with scenar
       "stock.csv",
       packs.replace(",M,9,", ",M,7,") + "Packs,Fellgate,Ridge  50,M,2,18-19 in,32-37 in\n",
     )
-    expect run_command("stock.csv out --sheets 3 --rows 1 --columns 1 --close-gaps") == success([
-      "Packs, metric: 3 sheets, covering 72% of what the stock fits",
-      "  Sheet 1, Torso under 45 cm: 1 row by 1 column",
-      "  Sheet 2, Torso 45 to under 50 cm: 1 row by 1 column",
-      "  Sheet 3, Torso 50 cm or more: 1 row by 1 column",
-      "Packs, customary: 3 sheets, covering 99% of what the stock fits",
-      "  Sheet 1, Torso under 17.5 in: 1 row by 1 column",
-      "  Sheet 2, Torso 17.5 to under 19.5 in: 1 row by 1 column",
-      "  Sheet 3, Torso 19.5 in or more: 1 row by 1 column",
-      "Packs: Fellgate Ridge 50 M is on 2 rows, 9 owned in all",
-    ])
+    expect run_command("stock.csv out {sheet_per_pack}")
+      == success(sheet_per_pack_lines + ["Packs: Fellgate Ridge 50 M is on 2 rows, 9 owned in all"])
   })
 }

@@ -1,6 +1,7 @@
 // Which stock files are accepted, and what a run says about the others.
 import server/scenarios { read_file, run_command, write_file }
 import ../main { failure, has_edition, success, with_tool, write_stock }
+import ./stocks { breaker_m, one_box_lines }
 
 test "a spreadsheet's export is read, whatever its habits" with scenarios {
   with_tool(() => {
@@ -11,11 +12,9 @@ test "a spreadsheet's export is read, whatever its habits" with scenarios {
         + ";;;;;;\r\n"
         + "m;4;1700-1800 mm;65-78 kg;Breaker\u{200b};Tidewell, Inc;Wetsuits\r\n",
     )
-    expect run_command("stock.csv out") == success([
-      "Wetsuits, metric: 1 row by 1 column, covering 100% of what the stock fits",
-      "Wetsuits, customary: 1 row by 1 column, covering 83% of what the stock fits",
-      "Wetsuits: Tidewell, Inc Breaker M is on 2 rows, 10 owned in all",
-    ])
+    expect run_command("stock.csv out") == success(
+      one_box_lines + ["Wetsuits: Tidewell, Inc Breaker M is on 2 rows, 10 owned in all"]
+    )
     expect has_edition("3a8c0c")
   })
 }
@@ -58,8 +57,8 @@ test "a first row that's joined to the headings is refused" with scenarios {
     write_file(
       "stock.csv",
       "{start}gear,maker,model,size,owned,Height,Weight,Torso,Hips{line_end}"
-        + "Wetsuits,Tidewell,Breaker,M,6,170-180 cm,65-78 kg\n"
-        + "Wetsuits,Tidewell,Breaker,M,4,170-180 cm,65-78 kg\n",
+        + "{breaker_m(6)}\n"
+        + "{breaker_m(4)}\n",
     )
     expect run_command("stock.csv out") == failure(
       1,
@@ -72,7 +71,7 @@ test "a first row that's joined to the headings is refused" with scenarios {
 test "ditto marks that aren't quoted are refused" with scenarios {
   with_tool(() => {
     write_stock([
-      "Wetsuits,Tidewell,Breaker,M,6,170-180 cm,65-78 kg",
+      breaker_m(6),
       `Wetsuits,",Breaker,L,4,178-185 cm,77-86 kg`,
       `Wetsuits,",Breaker,XL,2,185-190 cm,86-95 kg`,
     ])

@@ -1,6 +1,7 @@
 // The option --sheets.
 import server/scenarios { run_command, write_file }
 import ../main { has_edition, page_text, success, with_tool, write_stock }
+import ./stocks { adult_and_child, breaker_one, wetsuits_and_vests }
 
 fn number_after(line: Str, words: Str) -> Int {
   rest = line.cut_text(words).1 else panic("the line should say {words}")
@@ -9,10 +10,7 @@ fn number_after(line: Str, words: Str) -> Int {
 
 test "a size that's clear of the other sheets gets one of its own" with scenarios {
   with_tool(() => {
-    write_stock([
-      "Wetsuits,Tidewell,Breaker,One,10,150-200 cm,45-110 kg",
-      "Wetsuits,Tidewell,Minnow,6,10,110-120 cm,18-24 kg",
-    ])
+    write_file("stock.csv", adult_and_child)
     expect run_command("stock.csv out --sheets 5") == success([
       "Wetsuits, metric: 2 sheets, covering 100% of what the stock fits",
       "  Sheet 1, Height under 150 cm: 1 row by 1 column",
@@ -28,7 +26,7 @@ test "a size that's clear of the other sheets gets one of its own" with scenario
 test "a sheet is cut in two around a size that it passes over" with scenarios {
   with_tool(() => {
     write_stock([
-      "Wetsuits,Tidewell,Breaker,One,10,150-200 cm,45-110 kg",
+      breaker_one,
       "Wetsuits,Tidewell,Minnow,4,10,100-110 cm,18-20 kg",
       "Wetsuits,Tidewell,Minnow,8,10,120-130 cm,18-20 kg",
       "Wetsuits,Tidewell,Minnow,6,10,113-116 cm,30-31 kg",
@@ -51,14 +49,7 @@ test "a sheet is cut in two around a size that it passes over" with scenarios {
 
 test "each kind of gear is split separately" with scenarios {
   with_tool(() => {
-    write_stock([
-      "Wetsuits,Tidewell,Breaker,One,10,150-200 cm,45-110 kg",
-      "Wetsuits,Tidewell,Minnow,6,10,110-120 cm,18-24 kg",
-      "Wetsuits,Tidewell,Minnow,8,10,120-130 cm,24-28 kg",
-      "Wetsuits,Tidewell,Minnow,10,0,130-140 cm,28-34 kg",
-      "Vests,Nordhav,Bob,S,4,150-190 cm,40-59 kg",
-      "Vests,Nordhav,Bob,M,4,150-190 cm,60-80 kg",
-    ])
+    write_file("stock.csv", wetsuits_and_vests)
     expect run_command("stock.csv out --sheets 3") == success([
       "Wetsuits, metric: 2 sheets, covering 99% of what the stock fits",
       "  Sheet 1, Height under 150 cm: 2 rows by 2 columns",
