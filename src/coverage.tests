@@ -1,13 +1,8 @@
-import ./chart { Grid }
-import ./samples { item }
+import ./samples { item, metric_chart }
 import ./scale { Scale }
 
 fn words(region: Region) -> Text {
   "{Scale.centimeters.describe(region.row)}, {Scale.kilograms.describe(region.column)}"
-}
-
-fn chart_of(items: [Item], rows: List<Size>, columns: List<Size>) -> Chart {
-  Chart(items, :centimeters, :kilograms, [Grid { rows, columns }])
 }
 
 test "nothing fits those around the sizes, or between them" {
@@ -37,14 +32,14 @@ test "with no stock, nothing fits anyone and nothing is lost" {
 
 test "a chart that matches the stock loses nothing" {
   items = [item("M", 1, "170-180 cm", "55-70 kg")]
-  chart = chart_of(items, [170, 180], [55, 70])
+  chart = metric_chart(items, [([170, 180], [55, 70])])
   expect lost(items, chart) == [] and left_off(items, chart) == []
   expect percent_covered(chart, []) == 100
 }
 
 test "each lost person is listed once, with a size that fits" {
   items = [item("M", 1, "170-180 cm", "60-70 kg"), item("MT", 1, "175-190 cm", "60-70 kg")]
-  chart = chart_of(items, [170, 178], [60, 70])
+  chart = metric_chart(items, [([170, 178], [60, 70])])
   losses = lost(items, chart)
   expect losses.map(loss => (words(loss.region), items[loss.item].size))
     == [("over 178 to 180 cm, 60 to 70 kg", "M"), ("over 180 to 190 cm, 60 to 70 kg", "MT")]
@@ -55,7 +50,7 @@ test "each lost person is listed once, with a size that fits" {
 
 test "even those who are exactly on a line are listed" {
   items = [item("S", 1, "160-169 cm", "55-70 kg"), item("M", 1, "170-180 cm", "55-70 kg")]
-  chart = chart_of(items, [160, 169, 170, 180], [55, 70])
+  chart = metric_chart(items, [([160, 169, 170, 180], [55, 70])])
   losses = lost(items, chart)
   expect losses.map(loss => words(loss.region)) == ["exactly 169 cm, 55 to 70 kg"]
   expect percent_covered(chart, losses) == 99

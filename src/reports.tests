@@ -1,6 +1,5 @@
 import html
-import ./chart { Grid }
-import ./samples { item, wetsuits }
+import ./samples { item, metric_chart, wetsuits }
 
 // Returns each heading, each table row and each "None." as plain text.
 fn outline(section: Html) -> List<Text> {
@@ -25,7 +24,7 @@ test "the people nothing fits are listed in both systems" {
 }
 
 fn lost_section(items: [Item]) -> Html {
-  chart = Chart(items, :centimeters, :kilograms, [Grid { rows: [170, 180], columns: [60, 70] }])
+  chart = metric_chart(items, [([170, 180], [60, 70])])
   lost_coverage_section(wetsuits(items), :metric, chart, coverage.lost(items, chart))
 }
 

@@ -1,4 +1,5 @@
-// Stock for the other tests.
+// Stock and charts for the other tests.
+import ./chart { Chart, Grid }
 import ./region { Region }
 import ./stock { Gear, Item, Measurement }
 import ./units
@@ -18,4 +19,9 @@ pub fn wetsuits(items: [Item]) -> Gear {
     column: Measurement { name: "Weight", dimension: :weight },
     items,
   }
+}
+
+// Each sheet is given as its lines between rows, in centimeters, and between columns, in kilograms.
+pub fn metric_chart(items: [Item], sheets: [(List<Size>, List<Size>)]) -> Chart {
+  Chart(items, :centimeters, :kilograms, sheets.map(((rows, columns)) => Grid { rows, columns }))
 }

@@ -1,5 +1,4 @@
-import ./chart { Grid }
-import ./samples { item, wetsuits }
+import ./samples { item, metric_chart, wetsuits }
 
 test "a chart on several sheets has a line for each" {
   items = [
@@ -8,11 +7,7 @@ test "a chart on several sheets has a line for each" {
     item("L", 1, "190-200 cm", "55-70 kg"),
   ]
 
-  grids = [
-    Grid { rows: [150, 160, 170], columns: [55, 70] },
-    Grid { rows: [170, 190], columns: [55, 60, 70] },
-  ]
-  chart = Chart(items, :centimeters, :kilograms, grids)
+  chart = metric_chart(items, [([150, 160, 170], [55, 70]), ([170, 190], [55, 60, 70])])
   expect chart_lines(wetsuits(items), :metric, chart, coverage.lost(items, chart)) == [
     "Wetsuits, metric: 2 sheets, covering 80% of what the stock fits, leaving off 1 size",
     "  Sheet 1, Height under 170 cm: 2 rows by 1 column",

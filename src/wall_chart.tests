@@ -1,9 +1,8 @@
-import ./chart { Grid }
-import ./samples { item, wetsuits }
+import ./samples { item, metric_chart, wetsuits }
 
 fn printed(items: [Item]) -> Text {
-  lines = Grid { rows: [160, 170, 180], columns: [55, 70, 80] }
-  sections(wetsuits(items), :metric, Chart(items, :centimeters, :kilograms, [lines]))[0].text()
+  chart = metric_chart(items, [([160, 170, 180], [55, 70, 80])])
+  sections(wetsuits(items), :metric, chart)[0].text()
 }
 
 test "each cell is printed under its own headings" {
@@ -33,8 +32,8 @@ test "gear with no chart still gets a section" {
 test "each of several sheets says whom it's for, and whom the others are for" {
   other = Item { ..item("2", 1, "170-190 cm", "55-80 kg"), maker: "Orca", model: "Fin" }
   items = [item("S", 2, "160-170 cm", "55-80 kg"), other]
-  grids = [160, 170, 180].map(top => Grid { rows: [top, top + 10], columns: [55, 80] })
-  printed_sheets = sections(wetsuits(items), :metric, Chart(items, :centimeters, :kilograms, grids))
+  chart = metric_chart(items, [160, 170, 180].map(top => ([top, top + 10], [55, 80])))
+  printed_sheets = sections(wetsuits(items), :metric, chart)
   expect printed_sheets.size == 3
   expect printed_sheets[1].text().lines()[..2] == [
     "<h1>Wetsuits <small>Metric</small><br>Sheet 2 of 3: Height 170 to under 180 cm</h1>",
