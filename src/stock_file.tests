@@ -300,7 +300,7 @@ test "an open quote in the headings doesn't swallow the first size" {
     == ["1: a quote isn't closed until a later row"]
 }
 
-test "nor does it when the size's only range comes right after the line break" {
+test "an open quote in the headings doesn't swallow a size whose only range begins its line" {
   rows = """
     Height,Weight,gear,maker,model,size,owned,"Torso
     {each("60-70 in", "5.5-6 ft")},",Wetsuits,Tidewell,Breaker,M,6
@@ -310,7 +310,7 @@ test "nor does it when the size's only range comes right after the line break" {
   expect mistakes(rows) == ["1: a quote isn't closed until a later row"]
 }
 
-test "nor does it when the size's ranges are mistyped" {
+test "an open quote in the headings doesn't swallow a size whose ranges are mistyped" {
   first = "Wetsuits,Tidewell,Breaker,22\",6,170-178,68-77\n"
   expect mistakes(header.replace("Torso", `"Torso`) + first + suit)
     == ["1: a quote isn't closed until a later row"]
@@ -356,6 +356,15 @@ test "a quoted name can have a line break, or any number of commas" {
   expect parse(header + suit.replace("Breaker", "\"{typed}\""))[0].items[0].model == read
 }
 
+// Returns the rows' cells, with column `first` of the seven in use at the front. A `width` of 8
+// keeps the spare one at the end.
+fn rotated(rows: [Text], first: Size, width: Size) -> List<List<Text>> {
+  rows.map(row => {
+    written: List<Text> = row.split(',').map(cell => copy cell)
+    written[first..7] + written[..first] + written[7..width]
+  })
+}
+
 type QuoteSlip = ditto | before | after
 
 fn QuoteSlip.in_cell(self, cell: Str) -> Text {
@@ -371,15 +380,10 @@ test "wherever two stray quotes fall, the file is refused or has a size for each
   first_slip = each(QuoteSlip.all)
   second_slip = each(QuoteSlip.all)
 
-  // Any column can come first, and there may be a spare one at the end.
-  turn = each(0..7)
-  width = each(7, 8)
   var rows: List<Text> = ["gear,maker,model,owned,Height,Weight,size,Torso"]
   for size in ["22", "25", "30"] { rows.push("Snowshoes,Fell,Lynx,4,60-70 in,68-77 kg,{size},") }
-  cells: List<Text> = rows.flat_map(row => {
-    written: List<Text> = row.split(',').map(cell => copy cell)
-    written[turn..7] + written[..turn] + written[7..width]
-  })
+  width = each(7, 8)
+  cells = rotated(rows, each(0..7), width).flatten()
 
   for second in 0..cells.size {
     for first in 0..second {
@@ -403,19 +407,13 @@ test "whatever ends each line, the file is refused or every piece is counted onc
     `5'12"-6'2",9-11 stone`,
   )
 
-  // Any column can come first, and there may be a spare one at the end.
-  turn = each(0..7)
-  width = each(7, 8)
   rows: List<Text> = [
     "gear,maker,model,size,owned,Height,Weight,Torso",
     "Wetsuits,Tidewell,Breaker,S,1,{ranges},",
     "Wetsuits,Kelp Co,Otter,L,2,60-70 in,68-77 kg,",
     "Wetsuits,Kelp Co,Otter,L,4,60-70 in,68-77 kg,",
   ]
-  lines: List<Text> = rows.map(row => {
-    written: List<Text> = row.split(',').map(cell => copy cell)
-    (written[turn..7] + written[..turn] + written[7..width]).join(separator)
-  })
+  lines = rotated(rows, each(0..7), each(7, 8)).map(row => row.join(separator))
 
   line_ends = ["\n", "\r\n", "\r", "", separator]
   for start in line_ends {
