@@ -206,7 +206,7 @@ Only tested:
 - That each size gets its own row's ranges, under the right measurements, and that all the rows of a
   kind of gear have to fill in the same two.
 - That a file with a size on several rows is accepted, that the size keeps its first row's place, and
-  which line a mistake is reported by. test/printed_pages.py shares stocks out over several rows, and
+  which line a mistake is reported by. test/purchases.py shares stocks out over several rows, and
   compares their pages with those of a file that has the totals typed in.
 - Passing `--rows`, `--columns` and `--sheets` on to the charts, and handing all five pages over to
   be saved.
@@ -217,7 +217,7 @@ Only tested:
   or tag, and that each list of lost coverage is for the chart that's printed. test/printed_pages.py
   reads back every chart, tag, list and percentage, and checks them against the stock file in exact
   numbers. Its stocks have up to three kinds of gear and 30 sizes of each, in every unit. For
-  `--close-gaps`, it also compares the pages with those of a file that has the closed ranges typed in.
+  `--close-gaps`, test/closed_gaps.py also compares the pages with those of a file that has the closed ranges typed in.
 - Where the lines go, and `--min-gain`. The search may miss the best layout, which can only lose
   coverage or add clutter. It matches trying every layout on small stocks, and test/real_shops.py
   checks that it finds the best for 30 shops with five makers and 25 sizes each. slow/best_scores.py

@@ -171,13 +171,17 @@ def text(markup):
     return html.unescape(re.sub("<.*?>", "", markup))
 
 
+def without_edition(markup):
+    return re.sub("Edition [0-9a-f]{6}", "", markup)
+
+
 def sections(name):
     return Path("out", name + ".html").read_text(encoding="utf-8").split("<section>")[1:]
 
 
 def wall_sections(gear, system):
     start = f"{gear.name} {TITLES[system]}"
-    return [section for section in sections("charts-" + system) if text(section).lstrip().startswith(start)]
+    return [wall for wall in sections("charts-" + system) if text(wall).lstrip().startswith(start)]
 
 
 def body_rows(markup):
